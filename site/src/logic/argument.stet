@@ -29,6 +29,36 @@ pub fn Step.by_law(inference: Inference) -> Step {
   Step { fact: inference.conclusion(), premises: inference.premises(), reason: :by_law(inference) }
 }
 
+pub fn Refutation.by_clash(one: Fact, other: Fact) -> Refutation {
+  Refutation { premises: [one, other], steps: [], conflict: :clash(one, other) }
+}
+
+// Starts the argument further back, by putting in front of it the earlier steps that it needs.
+pub fn Refutation.after(take self, take earlier: List<Step>) -> Refutation {
+  Refutation { premises, steps, conflict } = take self
+  var needed = premises
+  var all_steps = steps_behind(edit needed, earlier)
+  all_steps.append(steps)
+  Refutation { premises: needed, steps: all_steps, conflict }
+}
+
+// Picks out the steps that some facts depend on, in order, and replaces the facts with what those
+// steps start from.
+pub fn steps_behind(edit needed: List<Fact>, take steps: List<Step>) -> List<Step> {
+  var kept = List<Step>()
+  while steps.pop() is some(step) {
+    _ = needed.swap_remove(needed.find(step.fact) else continue)
+    for fact in step.premises {
+      if not needed.has(fact) { needed.push(fact) }
+    }
+
+    kept.push(step)
+  }
+
+  kept.reverse()
+  kept
+}
+
 pub fn Case.covers(self, option: Element) -> Bool { option == @option or @twins.has(option) }
 
 // Whether each step is right, and uses only what's given or was shown before it.

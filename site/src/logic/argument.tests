@@ -4,13 +4,13 @@ import ./theory { Theory }
 const latin = Theory { size: 3, ticked: [:latin_rows] }
 const row_so_far: List<Fact> = [Fact(0, 0, 0), Fact(0, 1, 1)]
 
-fn clash(one: Fact, other: Fact) -> Refutation {
-  Refutation { premises: [one, other], steps: [], conflict: :clash(one, other) }
-}
-
 // The first row's last cell can't repeat the element that's in this column.
 fn no_repeat(column: Element, twins: List<Element> = []) -> Case {
-  Case { option: column, twins, refutation: clash(Fact(0, 2, column), Fact(0, column, column)) }
+  Case {
+    option: column,
+    twins,
+    refutation: Refutation.by_clash(Fact(0, 2, column), Fact(0, column, column)),
+  }
 }
 
 fn last_in_row(cases: List<Case>) -> Step {
@@ -41,6 +41,6 @@ test "two steps can't prop each other up" {
 }
 
 test "a product doesn't clash with itself" {
-  expect check_refutation(latin, clash(Fact(0, 0, 1), Fact(0, 0, 2)))
-  expect not check_refutation(latin, clash(Fact(0, 0, 1), Fact(0, 0, 1)))
+  expect check_refutation(latin, Refutation.by_clash(Fact(0, 0, 1), Fact(0, 0, 2)))
+  expect not check_refutation(latin, Refutation.by_clash(Fact(0, 0, 1), Fact(0, 0, 1)))
 }
