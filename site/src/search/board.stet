@@ -44,6 +44,11 @@ pub fn Board.column_of(self, row: Element, product: Element) -> Element? { @colu
 // Where a product is in a column. It's always none unless the columns are Latin.
 pub fn Board.row_of(self, column: Element, product: Element) -> Element? { @rows[column][product] }
 
+pub fn Board.admits(self, row: Element, column: Element, product: Element) -> Bool {
+  if @times(row, column) is some(other) { return other == product }
+  @column_of(row, product) is none and @row_of(column, product) is none
+}
+
 // A product on the board that this one can't stand beside.
 pub fn Board.clashing(self, fact: Fact) -> Fact? {
   Fact { row, column, product } = fact

@@ -1,0 +1,69 @@
+import ./algebra/laws { Law }
+import ./algebra/operation { Cell, Fact, Operation }
+import ./logic/theory { Theory, is_completion }
+
+const plenty = 100_000
+const group: List<Law> = [:associative, :inverses]
+
+type Small = Int where 0 <= it < 3
+
+// Tries every way to fill the empty cells of a table of three.
+fn all_completions(theory: Theory, typed: [Fact]) -> List<Operation> {
+  var found = List<Operation>()
+  for number in 0..3.pow(9 - typed.size) {
+    var digits = number
+    op = Operation.from(3, (row, column) => {
+      if typed.first_where(fact => fact.cell() == Cell { row, column }) is some(fact) {
+        return fact.product
+      }
+
+      digit = digits % 3
+      digits /= 3
+      digit
+    })
+
+    if is_completion(op, theory, typed) { found.push(op) }
+  }
+
+  found
+}
+
+test "exactly the cells that all completions share are filled" (
+  laws: [Law; 3],
+  identity: Small,
+  entries: [(Small, Small, Small); 4],
+) {
+  set_time_limit(120s)
+  var typed = List<Fact>()
+  for (a, b, product) in entries {
+    if not typed.any(fact => fact.row == a and fact.column == b) { typed.push(Fact(a, b, product)) }
+  }
+
+  theory = Theory { size: 3, ticked: laws[..], identity }
+  all = all_completions(theory, typed)
+  findings = Findings(theory, typed, plenty)
+  expect (findings.status() == :contradictory) == all.is_empty()
+  first = all.first() else return
+  shared =
+    operation.cells(3).map(cell => first.fact_at(cell)).filter(fact => all.all(op => op.has(fact)))
+  expect findings.known().sorted_by(fact => (fact.row, fact.column)) == shared
+  expect findings.status() == if all.size == 1 { Status.complete } else { :open }
+}
+
+test "a cell that needs an argument by cases is filled" {
+  // If a·a = e in a group of four, then b·b is e or a, but a·b has to be c.
+  findings = Findings(Theory { size: 4, ticked: group }, [Fact(1, 1, 0)], plenty)
+  expect findings.known().has(Fact(1, 2, 3))
+  expect findings.empty_cells().size == 4 and findings.status() == :open
+}
+
+test "a contradiction leaves out the typed cells that have no part in it" {
+  typed = [Fact(0, 0, 2), Fact(0, 1, 1), Fact(1, 0, 2), Fact(2, 2, 0)]
+  findings = Findings(Theory { size: 3, ticked: [:commutative] }, typed, plenty)
+  expect findings.contradiction?.premises.sorted_by(fact => fact.row)
+    == some([Fact(0, 1, 1), Fact(1, 0, 2)])
+}
+
+test "a search that's cut short says so" {
+  expect Findings(Theory { size: 12, ticked: group }, [], 1).status() == :unsettled
+}
