@@ -1,5 +1,6 @@
 // The laws that a table can be asked to obey, and what each one means. Every proof in the project
 // rests on these definitions.
+import json { Json }
 import ./operation { Element, Operation }
 
 pub table Law   | title: Str          | formula: Str {
@@ -12,6 +13,8 @@ pub table Law   | title: Str          | formula: Str {
   idempotent    | "Idempotent"        | "x·x = x"
   distributive  | "Self-distributive" | "(x·y)·z = (x·z)·(y·z)"
 }
+
+pub Law is Json
 
 pub spec fn obeys(op: Operation, law: Law) -> Bool {
   match law {

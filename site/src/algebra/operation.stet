@@ -1,5 +1,6 @@
 // Elements, single products and finished tables. An element is its position in the table's heading,
 // and only gets a name when it's shown.
+import json { Json }
 
 pub const max_size = 12
 
@@ -10,6 +11,7 @@ pub data Cell { row: Element, column: Element }
 
 // The statement that row·column = product.
 pub data Fact { row: Element, column: Element, product: Element }
+pub Fact is Json
 
 pub fn Fact.new(row: Element, column: Element, product: Element) -> Fact {
   Fact { row, column, product }

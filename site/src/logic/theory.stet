@@ -1,10 +1,12 @@
 // What a table is asked to be, and what it means for a product to follow from that.
+import json { Json }
 import ../algebra/checks
 import ../algebra/laws { Law }
 import ../algebra/operation { Element, Fact, Operation, TableSize }
 
 // `identity` only matters while the identity law is required.
 pub data Theory { size: TableSize, ticked: List<Law>, identity: Element = 0 } where identity < size
+pub Theory is Json
 
 // Some laws come with others: inverses need an identity, and a group's table is a Latin square.
 pub fn Theory.requires(self, law: Law) -> Bool {

@@ -1,0 +1,90 @@
+// All that a person has entered. Deductions are never stored here, so they can't go stale.
+import json { Json }
+import ./algebra/laws { Law }
+import ./algebra/operation { Cell, Element, Fact, TableSize }
+import ./logic/theory { Theory }
+import ./names
+
+pub type Sheet {
+  pub readonly labels: List<Text>,
+  pub readonly theory: Theory,
+  pub readonly typed: List<Fact> = [],
+}
+  claim @labels.size == @theory.size
+  claim every fact in @typed { fact.fits(@theory.size) }
+  // A cell has at most one typed product.
+  // allow(slow-guard): The largest table has only 144 cells.
+  claim every one in @typed {
+    every other in @typed { one == other or one.cell() != other.cell() }
+  }
+
+pub Sheet is Json
+
+pub fn Sheet.new(take theory: Theory) -> Sheet {
+  Sheet { labels: names.usual[..theory.size], theory }
+}
+
+// Reads a saved sheet, which may have been damaged or edited by hand.
+pub fn read(text: Str) -> Sheet? {
+  sheet = try json.try_decode<Sheet>(text)
+  if names.problem_with(sheet.labels) is none { sheet } else { none }
+}
+
+pub fn Sheet.typed_at(self, cell: Cell) -> Fact? { @typed.first_where(fact => fact.cell() == cell) }
+
+pub fn Sheet.enter(edit self, fact: Fact) {
+  require fact.fits(@theory.size)
+  claim every other: Fact {
+    @typed.has(other) == (other == fact or (old @typed.has(other) and other.cell() != fact.cell()))
+  }
+
+  if @typed.has(fact) { return }
+  @clear(fact.cell())
+  @typed.push(fact)
+}
+
+pub fn Sheet.clear(edit self, cell: Cell) {
+  claim every fact: Fact {
+    @typed.has(fact) == (old @typed.has(fact) and fact.cell() != cell)
+  }
+
+  claim @theory == old @theory
+
+  @typed.retain(fact => fact.cell() != cell)
+}
+
+pub fn Sheet.clear_all(edit self) { @typed.clear() }
+
+pub fn Sheet.set_laws(edit self, ticked: [Law]) {
+  @theory.ticked = Law.all.filter(law => ticked.has(law))
+}
+
+pub fn Sheet.tick(edit self, law: Law, is_ticked: Bool) {
+  others = @theory.ticked.filter(other => other != law)
+  @set_laws(if is_ticked { others + [law] } else { others })
+}
+
+pub fn Sheet.set_identity(edit self, identity: Element) {
+  require identity < @theory.size
+
+  @theory.identity = identity
+}
+
+pub fn Sheet.rename(edit self, labels: [Text]) {
+  require labels.size == @theory.size
+
+  @labels = labels
+}
+
+// Shrinking drops the last elements, along with every typed product that mentions one.
+pub fn Sheet.resize(edit self, size: TableSize) {
+  claim every fact: Fact {
+    @typed.has(fact) == (old @typed.has(fact) and fact.fits(size))
+  }
+
+  spare = names.usual.filter(name => not @labels.has(name))
+  identity = if @theory.identity < size { @theory.identity } else { 0 }
+  @labels = (@labels + spare)[..size]
+  @theory = Theory { ..@theory, size, identity }
+  @typed.retain(fact => fact.fits(size))
+}
