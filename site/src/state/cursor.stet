@@ -1,0 +1,113 @@
+// The selected cell, and what the keys do there.
+import extra/data_table/cells
+import ../algebra/operation { Cell, Element, Fact }
+import ./editor
+
+pub const grid_id = "grid"
+
+// On a first visit, this is a cell of the example that associativity has filled.
+var chosen = Cell { row: 4, column: 3 }
+
+// The start of a name, while it could still become more than one. It's dropped if the sheet
+// changes.
+pub var draft = ""
+pub var complaint = ""
+
+// The table may have shrunk since the cell was chosen.
+pub live cell = Cell {
+  row: min(@chosen.row, editor.theory.size - 1),
+  column: min(@chosen.column, editor.theory.size - 1),
+}
+
+task drop_stale_draft {
+  restart on editor.current
+
+  cancel_draft()
+}
+
+pub fn go_to(target: Cell) {
+  @complaint = ""
+  keep_draft()
+  @chosen = target
+}
+
+pub fn enter(product: Element) {
+  fact = Fact(@cell.row, @cell.column, product)
+  cancel_draft()
+  editor.change(sheet => sheet.enter(fact))
+}
+
+pub fn clear() {
+  target = @cell
+  cancel_draft()
+  if editor.current.typed_at(target) is not none {
+    editor.change(sheet => sheet.clear(target))
+  } else if editor.found.step_at(target) is not none {
+    @complaint =
+      "{editor.labels.cell(target)} is forced. To free it, clear a typed cell or untick a law."
+  }
+}
+
+pub fn keep_draft() {
+  if @draft.is_empty() { return }
+  if editor.labels.find(@draft) is some(product) { enter(product) } else { refuse(@draft) }
+}
+
+// Returns whether the key meant anything.
+pub fn press(key: KeyEvent) -> Bool {
+  // Windows reports AltGr, which types characters such as ², as Control and Alt together.
+  is_command = key.meta or (key.ctrl and not key.alt)
+  if not key.alt and cells.move_for(key.key, is_command, false) is some(move) {
+    step(move)
+    return true
+  }
+
+  if is_command { return false }
+  match key.key {
+    "Enter" => go_to_next(only_empty: true)
+    " " => go_to_next()
+    "Escape" => cancel_draft()
+    "Backspace" | "Delete" => if @draft.is_empty() { clear() } else { cancel_draft() }
+    typed if typed.char_count() == 1 => extend_draft(typed)
+    else => return false
+  }
+
+  true
+}
+
+fn extend_draft(character: Str) {
+  text = @draft + character
+  @complaint = ""
+  match editor.labels.starting_with(text) {
+    [] => refuse(text)
+    [only] if editor.labels.of(only) == text => enter(only)
+    else => @draft = text
+  }
+}
+
+fn refuse(take text: Text) {
+  @draft = ""
+  @complaint = "No element is called “{text}”."
+}
+
+fn cancel_draft() {
+  @draft = ""
+  @complaint = ""
+}
+
+fn step(move: cells.Move) {
+  last = editor.theory.size - 1
+  from = cells.Cell { line: @cell.row, column: @cell.column }
+  to = from.after(move, cells.Cell { line: last, column: last }, last)
+  go_to(Cell { row: to.line, column: to.column })
+}
+
+// Moves on in reading order, and wraps around at the end.
+fn go_to_next(only_empty: Bool = false) {
+  @complaint = ""
+  keep_draft()
+  if not @complaint.is_empty() { return }
+  stops = if only_empty { editor.found.empty_cells() } else { operation.cells(editor.theory.size) }
+  later = stops.first_where(it => (it.row, it.column) > (@cell.row, @cell.column))
+  @chosen = later else stops.first() else @cell
+}

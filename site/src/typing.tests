@@ -1,0 +1,79 @@
+import test_tabs { css, open_tab, wait }
+import ./examples { Example }
+import ./page_helpers { cell, open_empty, open_sheet, rows, type_at }
+
+with test_tabs
+
+const triangle_at_first: List<Text> = [
+  "e p q x y z",
+  "p q* e* y* z x",
+  "q e p z x y",
+  "x . . e* . .",
+  "y . . p . .",
+  "z . . q . .",
+]
+
+test "one more product finishes the first example, and clearing it takes the rest back" {
+  tab = open_tab("/")
+  expect rows(tab) == triangle_at_first
+  type_at(tab, 3, 1, "z")
+  expect rows(tab)[3..] == ["x z* y e* q p", "y x z p e q", "z y x q p e"]
+  tab.press("delete")
+  expect rows(tab) == triangle_at_first
+}
+
+test "a cleared cell that still follows comes back as a deduction" {
+  tab = open_empty(2, [:commutative])
+  type_at(tab, 0, 1, "a")
+  type_at(tab, 1, 0, "a")
+  expect rows(tab) == [". a*", "a* ."]
+  tab.click(cell(0, 1))
+  tab.press("backspace")
+  expect rows(tab) == [". a", "a* ."]
+  tab.press("backspace")
+  expect tab.is_visible("e·a is forced. To free it, clear a typed cell or untick a law.")
+}
+
+test "a key that names no element is refused, and the cell keeps its product" {
+  tab = open_empty(2, [])
+  type_at(tab, 0, 0, "aw")
+  expect tab.is_visible("No element is called “w”.")
+  expect rows(tab) == ["a* .", ". ."]
+}
+
+test "Space goes to the next cell, Enter to the next empty one, and the arrows stop at the edge" {
+  tab = open_empty(3, [:idempotent])
+  type_at(tab, 0, 1, "a b e")
+  for key in ["enter", "a", "right", "down", "down", "left", "e"] { tab.press(key) }
+  expect rows(tab) == ["e a* b*", "e* a a*", ". e* b"]
+}
+
+test "a name that begins another waits for more, and is kept on leaving or dropped by Escape" {
+  var sheet = Example.divisors.sheet()
+  sheet.clear_all()
+  sheet.set_laws([])
+  tab = open_sheet(sheet)
+  type_at(tab, 0, 0, "12 1")
+  expect tab.texts(css(".draft")) == ["1"]
+  type_at(tab, 0, 2, "1")
+  tab.press("escape")
+  tab.press("right")
+  expect rows(tab)[0] == "12* 1* . . . ."
+}
+
+test "the table outlasts a reload, and follows another tab" {
+  tab = open_empty(2, [:commutative])
+  type_at(tab, 0, 1, "e")
+  tab.reload()
+  expect rows(tab) == [". e*", "e ."]
+  type_at(open_tab("/"), 1, 1, "a")
+  wait(1s)
+  expect rows(tab) == [". e*", "e a*"]
+}
+
+test "editing goes on when the browser can't save" {
+  tab = open_empty(2, [])
+  tab.set_storage_full(true)
+  type_at(tab, 0, 0, "a e")
+  expect rows(tab) == ["a* e*", ". ."]
+}

@@ -1,0 +1,74 @@
+// The operation table.
+import ../algebra/operation { Cell, Element, elements }
+import ../state/cursor
+import ../state/editor
+import ./tokens { hue_of }
+
+type Origin = empty | typed | deduced
+
+pub view Grid() {
+  live size = editor.theory.size
+
+  <div class="board" style.--size="{@size}" style.--longest="{editor.labels.longest()}">
+    <table
+      id={cursor.grid_id}
+      role="grid"
+      aria-label="Operation table"
+      aria-activedescendant="cell-{cursor.cell.row}-{cursor.cell.column}"
+      tabindex="0"
+      autofocus
+      on.keydown={if cursor.press(event) { event.prevent_default() }}
+      on.blur={cursor.keep_draft()}
+    >
+      <thead>
+        <tr>
+          <th aria-label="Row times column">"·"</th>
+          for column in elements(@size) {
+            <th scope="col" class.current={column == cursor.cell.column}>
+              {editor.labels.of(column)}
+            </th>
+          }
+        </tr>
+      </thead>
+      <tbody>
+        for row in elements(@size) {
+          <tr>
+            <th scope="row" class.current={row == cursor.cell.row}>{editor.labels.of(row)}</th>
+            for column in elements(@size) { <Square cell={Cell { row, column }}/> }
+          </tr>
+        }
+      </tbody>
+    </table>
+  </div>
+}
+
+view Square(cell: Cell) {
+  live typed = editor.current.typed_at(cell)?.product
+  live product: Element? = @typed else editor.found.step_at(cell)?.fact.product
+  live origin: Origin = if @product is none {
+    :empty
+  } else if @typed is none {
+    :deduced
+  } else {
+    :typed
+  }
+
+  live is_selected = cell == cursor.cell
+  live name: Text = if @product is some(product) { editor.labels.of(product) } else { "" }
+
+  <td
+    id="cell-{cell.row}-{cell.column}"
+    class="square is-{@origin.name}"
+    aria-selected={@is_selected}
+    aria-label="{editor.labels.cell(cell)}: {@origin.name} {@name}"
+    style.--hue="{hue_of(@product else 0)}"
+    style.--wave="{cell.row + cell.column}"
+    on.click={cursor.go_to(cell)}
+  >
+    if @is_selected and not cursor.draft.is_empty() {
+      <span class="draft">{cursor.draft}</span>
+    } else if @product is some(product) {
+      <span class="product" key={product}>{@name}</span>
+    }
+  </td>
+}
