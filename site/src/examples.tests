@@ -1,14 +1,6 @@
 import ./algebra/operation { Operation }
-import ./findings { Findings, Status }
-
-pub fn findings_of(example: Example) -> Findings {
-  sheet = example.sheet()
-  Findings(sheet.theory, sheet.typed, 5000)
-}
-
-pub fn table_of(example: Example) -> Operation {
-  findings_of(example).finished() else panic("this example isn't complete")
-}
+import ./findings { Status }
+import ./samples { findings_of, table_of }
 
 test "each example is as complete as its title says" {
   example = Example.all[each(0..Example.all.size)]
