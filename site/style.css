@@ -19,6 +19,6 @@
   }
 }
 
-body {
-  background: var(--sidebar);
+header > :is(h2, h3) {
+  margin: 0;
 }

@@ -15,7 +15,33 @@
   border-bottom: 1px solid var(--border);
 }
 
+.workbench {
+  display: grid;
+  grid-template: "setup table reasoning" "report report report" / 17rem minmax(0, 1fr) minmax(20rem, 29%);
+  gap: 1.5rem 2rem;
+  align-items: start;
+}
+
+@media (max-width: 70rem) {
+  .workbench {
+    grid-template: "table reasoning" "setup setup" "report report" / minmax(0, 1fr) minmax(19rem, 40%);
+  }
+}
+
+@media (max-width: 46rem) {
+  .workbench {
+    grid-template: "table" "reasoning" "setup" "report" / minmax(0, 1fr);
+  }
+}
+
+.setup {
+  grid-area: setup;
+  display: grid;
+  gap: 1.5rem;
+}
+
 .table-area {
+  grid-area: table;
   display: grid;
   gap: 0.6rem;
 }

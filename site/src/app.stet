@@ -1,19 +1,27 @@
+import widgets/toasts
+import widgets/tooltips
 import ./state/cursor
 import ./views/grid { Grid }
+import ./views/setup { Setup }
+import ./views/toolbar { Toolbar }
 
 view Page() {
-  <div class="page">
+  <div class="page" on.keydown={toolbar.press(event)}>
     <header class="masthead">
       <hgroup>
         <h1>"Group Table Editor"</h1>
         <p>"Type a few products. The laws fill in what they force, and say why."</p>
       </hgroup>
+      <Toolbar/>
     </header>
     <main class="workbench">
+      <aside class="setup" aria-label="Elements and laws"><Setup/></aside>
       <section class="table-area" aria-label="Table">
         <Grid/>
         <p class="complaint danger" role="alert">{cursor.complaint}</p>
       </section>
     </main>
+    <toasts.ToastList/>
+    <tooltips.Tooltips/>
   </div>
 }

@@ -63,6 +63,7 @@ view Square(cell: Cell) {
     aria-label="{editor.labels.cell(cell)}: {@origin.name} {@name}"
     style.--hue="{hue_of(@product else 0)}"
     style.--wave="{cell.row + cell.column}"
+    // allow(a11y): The table has the focus, and hears the keys for all its cells.
     on.click={cursor.go_to(cell)}
   >
     if @is_selected and not cursor.draft.is_empty() {
