@@ -62,3 +62,32 @@ pub fn Names.fact(self, fact: Fact) -> Text { "{@cell(fact.cell())} = {@of(fact.
 pub fn Names.list(self, members: [Element]) -> Text { members.map(a => @of(a)).join(", ") }
 
 pub fn Names.set(self, members: [Element]) -> Text { "\{{@list(members)}}" }
+
+pub fn Names.alternatives(self, members: [Element]) -> Text {
+  if members.size < 2 { return @list(members) }
+  last = members.size - 1
+  "{@list(members[..last])} or {@of(members[last])}"
+}
+
+pub fn Names.grouped_left(self, a: Element, b: Element, c: Element) -> Text {
+  "({@pair(a, b)})·{@of(c)}"
+}
+
+pub fn Names.grouped_right(self, a: Element, b: Element, c: Element) -> Text {
+  "{@of(a)}·({@pair(b, c)})"
+}
+
+pub fn Names.distributed(self, a: Element, b: Element, c: Element) -> Text {
+  "({@pair(a, c)})·({@pair(b, c)})"
+}
+
+pub fn Names.unequal_groupings(
+  self,
+  a: Element,
+  b: Element,
+  c: Element,
+  left: Element,
+  right: Element,
+) -> Text {
+  "{@grouped_left(a, b, c)} = {@of(left)}, but {@grouped_right(a, b, c)} = {@of(right)}"
+}

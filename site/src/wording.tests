@@ -1,0 +1,50 @@
+import ./algebra/laws { Law }
+import ./algebra/operation { Fact, TableSize }
+import ./findings { Findings }
+import ./logic/argument { Refutation, Step }
+import ./logic/inference { Inference, Spread, Triple }
+import ./logic/theory { Theory }
+import ./names { Names }
+
+// Every part has a different name, so a part that's written in the wrong place shows.
+const letters = Names { all: ["a", "b", "c", "p", "q", "r", "z", "w"] }
+const triple = Triple { a: 0, b: 1, c: 2, ab: 3, bc: 4, abc: 6 }
+const fan = Spread { a: 0, b: 1, c: 2, ab: 3, bc: 4, ac: 5, abc: 6 }
+
+fn shown(inference: Inference) -> Text { working(letters, Step.by_law(inference)) }
+
+expect shown(:mirror(Fact(0, 1, 3))) == "b·a = a·b = p"
+expect shown(:right_identity(0, 1)) == "The identity a leaves b as it is."
+expect shown(:left_side(triple)) == "p·c = (a·b)·c = a·(b·c) = a·q = z"
+expect shown(:right_side(triple)) == "a·q = a·(b·c) = (a·b)·c = p·c = z"
+expect shown(:first_pair(triple)) == "(a·b)·c = a·(b·c) = a·q = z = p·c. Now cancel c on the right."
+expect shown(:second_pair(triple)) == "a·(b·c) = (a·b)·c = p·c = z = a·q. Now cancel a on the left."
+expect shown(:left_of_spread(fan)) == "p·c = (a·b)·c = (a·c)·(b·c) = r·q = z"
+expect shown(:right_of_spread(fan)) == "r·q = (a·c)·(b·c) = (a·b)·c = p·c = z"
+
+// The cell that this inference gives already has w in it.
+fn blocked(inference: Inference) -> Text {
+  step = Step.by_law(inference)
+  conflict(letters, Refutation.by_clash(step.fact, Fact { ..step.fact, product: 7 }).after([step]))
+}
+
+expect blocked(:left_side(triple)) == "(a·b)·c = w, but a·(b·c) = z"
+expect blocked(:right_side(triple)) == "(a·b)·c = z, but a·(b·c) = w"
+expect blocked(:left_of_spread(fan)) == "(a·b)·c = w, but (a·c)·(b·c) = z"
+expect blocked(:right_of_spread(fan)) == "(a·b)·c = z, but (a·c)·(b·c) = w"
+expect blocked(:mirror(Fact(0, 1, 3))) == "a·b = p, but b·a = w"
+expect blocked(:left_identity(0, 1)) == "a·b = w, but a is the identity"
+expect blocked(:idempotent(1)) == "b·b = w, but b has to be its own square"
+expect blocked(:first_pair(triple)) == "a·b is both p and w"
+
+fn reported(size: TableSize, law: Law, typed: [Fact]) -> Text? {
+  conflict(letters, try Findings(Theory { size, ticked: [law] }, typed, 1000).contradiction)
+}
+
+expect reported(3, :latin_rows, [Fact(0, 0, 2), Fact(0, 1, 2)])
+  == "row a has c twice, at a·b and a·a"
+
+expect reported(3, :latin_columns, [Fact(0, 1, 2), Fact(2, 1, 2)])
+  == "column b has c twice, at c·b and a·b"
+
+expect reported(3, :inverses, [Fact(1, 1, 1), Fact(2, 1, 1)]) == "b can't have an inverse"
