@@ -49,3 +49,17 @@
 .complaint {
   text-align: center;
 }
+
+.reasoning {
+  grid-area: reasoning;
+  overflow: auto;
+}
+
+/* Beside the table, a long argument scrolls, so that it doesn't push the report away. */
+@media screen and (min-width: 46.01rem) {
+  .reasoning {
+    contain: size;
+    align-self: stretch;
+    min-height: 24rem;
+  }
+}

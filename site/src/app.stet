@@ -2,6 +2,7 @@ import widgets/toasts
 import widgets/tooltips
 import ./state/cursor
 import ./views/grid { Grid }
+import ./views/reasoning { Reasoning }
 import ./views/setup { Setup }
 import ./views/toolbar { Toolbar }
 
@@ -20,6 +21,7 @@ view Page() {
         <Grid/>
         <p class="complaint danger" role="alert">{cursor.complaint}</p>
       </section>
+      <section class="reasoning card" aria-label="Reasoning"><Reasoning/></section>
     </main>
     <toasts.ToastList/>
     <tooltips.Tooltips/>

@@ -59,6 +59,10 @@ pub fn Findings.step_at(self, cell: Cell) -> read Step? {
   @steps.first_where(step => step.fact.cell() == cell)
 }
 
+pub fn Findings.blames(self, cell: Cell) -> Bool {
+  @contradiction is some(refutation) and refutation.premises.any(fact => fact.cell() == cell)
+}
+
 pub fn Findings.empty_cells(self) -> List<Cell> {
   known = @known()
   operation.cells(@theory.size).filter(cell => not known.any(fact => fact.cell() == cell))
@@ -78,4 +82,23 @@ pub fn Findings.status(self) -> Status {
   empty = @empty_cells()
   if empty.is_empty() { return :complete }
   if empty.all(cell => survey.differ_at(@completions, cell)) { :open } else { :unsettled }
+}
+
+// The typed products that a deduction starts from, and the steps that lead from them to it.
+pub data Derivation { typed: List<Fact>, steps: List<Step> }
+
+pub fn Findings.derivation(self, fact: Fact) -> Derivation {
+  var typed: List<Fact> = [fact]
+  steps = argument.steps_behind(edit typed, @steps)
+  Derivation { typed, steps }
+}
+
+// The deductions whose reasoning uses this product, directly or through others.
+pub fn Findings.built_on(self, fact: Fact) -> List<Fact> {
+  var built = List<Fact>()
+  for step in @steps {
+    if step.premises.any(premise => premise == fact or built.has(premise)) { built.push(step.fact) }
+  }
+
+  built
 }

@@ -1,6 +1,8 @@
 import ./algebra/laws { Law }
 import ./algebra/operation { Cell, Fact, Operation }
+import ./examples { Example }
 import ./logic/theory { Theory, is_completion }
+import ./samples { findings_of }
 
 const plenty = 100_000
 const group: List<Law> = [:associative, :inverses]
@@ -66,4 +68,13 @@ test "a contradiction leaves out the typed cells that have no part in it" {
 
 test "a search that's cut short says so" {
   expect Findings(Theory { size: 12, ticked: group }, [], 1).status() == :unsettled
+}
+
+test "each cell's derivation is a valid argument from typed cells alone" {
+  findings = findings_of(each(Example.quaternions, :almost_group, :mirrors, :divisors))
+  for step in findings.steps {
+    Derivation { typed, steps } = findings.derivation(step.fact)
+    expect typed.all(fact => findings.typed.has(fact)) and steps.last()?.fact == step.fact
+    expect argument.check_steps(findings.theory, typed, steps)
+  }
 }

@@ -36,3 +36,10 @@ fn shown_in(tab: BrowserTab, row: Int, column: Int) -> Text {
   name = tab.texts(css("#cell-{row}-{column} .product")).first() else return "."
   if tab.count(css("#cell-{row}-{column}.is-typed")) == 1 { "{name}*" } else { name }
 }
+
+// The row and column of each cell that has this class.
+pub fn marked(tab: BrowserTab, class: Str) -> List<(Int, Int)> {
+  operation.cells(tab.count(css("#grid tbody tr")))
+    .filter(it => tab.count(css("#cell-{it.row}-{it.column}.{class}")) == 1)
+    .map(it => (Int(it.row), Int(it.column)))
+}

@@ -29,9 +29,13 @@ pub fn Step.by_law(inference: Inference) -> Step {
   Step { fact: inference.conclusion(), premises: inference.premises(), reason: :by_law(inference) }
 }
 
+pub fn Step.is_axiom(self) -> Bool { @premises.is_empty() and @reason is :by_law(_) }
+
 pub fn Refutation.by_clash(one: Fact, other: Fact) -> Refutation {
   Refutation { premises: [one, other], steps: [], conflict: :clash(one, other) }
 }
+
+pub fn Refutation.is_immediate(self) -> Bool { @steps.is_empty() and @conflict is :clash(_, _) }
 
 // Starts the argument further back, by putting in front of it the earlier steps that it needs.
 pub fn Refutation.after(take self, take earlier: List<Step>) -> Refutation {

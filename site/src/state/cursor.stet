@@ -19,6 +19,15 @@ pub live cell = Cell {
   column: min(@chosen.column, editor.theory.size - 1),
 }
 
+// The products that the selected cell's explanation points to.
+pub live cited: List<Fact> = if editor.status == :contradictory {
+  []
+} else if editor.current.typed_at(@cell) is some(fact) {
+  editor.found.built_on(fact)
+} else {
+  editor.found.step_at(@cell)?.premises else []
+}
+
 task drop_stale_draft {
   restart on editor.current
 
@@ -29,6 +38,12 @@ pub fn go_to(target: Cell) {
   @complaint = ""
   keep_draft()
   @chosen = target
+}
+
+// Selects a cell from outside the table, and gives the table the keys.
+pub fn show(target: Cell) {
+  go_to(target)
+  Window.focus(grid_id)
 }
 
 pub fn enter(product: Element) {

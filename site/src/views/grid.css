@@ -85,6 +85,14 @@ table:focus .square[aria-selected="true"] {
   color: oklch(var(--ink) var(--hue));
 }
 
+.cited {
+  outline: 2px dashed var(--foreground);
+}
+
+.blamed .product {
+  box-shadow: inset 0 0 0 3px var(--destructive), inset 0 0 0 5px var(--card);
+}
+
 @media (prefers-reduced-motion: no-preference) {
   .is-deduced .product {
     animation: appear 200ms calc(var(--wave) * 16ms) backwards;

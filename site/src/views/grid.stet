@@ -59,6 +59,8 @@ view Square(cell: Cell) {
   <td
     id="cell-{cell.row}-{cell.column}"
     class="square is-{@origin.name}"
+    class.cited={cursor.cited.any(fact => fact.cell() == cell)}
+    class.blamed={editor.found.blames(cell)}
     aria-selected={@is_selected}
     aria-label="{editor.labels.cell(cell)}: {@origin.name} {@name}"
     style.--hue="{hue_of(@product else 0)}"

@@ -1,0 +1,5 @@
+.facts {
+  display: flex;
+  flex-wrap: wrap;
+  gap: 0.35rem;
+}
