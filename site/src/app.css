@@ -46,10 +46,6 @@
   gap: 0.6rem;
 }
 
-.complaint {
-  text-align: center;
-}
-
 .reasoning {
   grid-area: reasoning;
   overflow: auto;

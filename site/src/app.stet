@@ -1,7 +1,7 @@
 import widgets/toasts
 import widgets/tooltips
-import ./state/cursor
 import ./views/grid { Grid }
+import ./views/keypad { Keypad }
 import ./views/reasoning { Reasoning }
 import ./views/setup { Setup }
 import ./views/toolbar { Toolbar }
@@ -19,7 +19,7 @@ view Page() {
       <aside class="setup" aria-label="Elements and laws"><Setup/></aside>
       <section class="table-area" aria-label="Table">
         <Grid/>
-        <p class="complaint danger" role="alert">{cursor.complaint}</p>
+        <Keypad/>
       </section>
       <section class="reasoning card" aria-label="Reasoning"><Reasoning/></section>
     </main>

@@ -2,6 +2,7 @@ import ./algebra/laws { Law }
 import ./algebra/operation { Cell, Fact, Operation }
 import ./examples { Example }
 import ./logic/theory { Theory, is_completion }
+import ./prospects
 import ./samples { findings_of }
 
 const plenty = 100_000
@@ -50,6 +51,13 @@ test "exactly the cells that all completions share are filled" (
     operation.cells(3).map(cell => first.fact_at(cell)).filter(fact => all.all(op => op.has(fact)))
   expect findings.known().sorted_by(fact => (fact.row, fact.column)) == shared
   expect findings.status() == if all.size == 1 { Status.complete } else { :open }
+
+  for cell in findings.empty_cells() {
+    for a, prospect in prospects.prospects_at(findings, cell, plenty) {
+      is_used = all.any(op => op.fact_at(cell).product == a)
+      expect if is_used { prospect is :possible } else { prospect is :ruled_out(_) }
+    }
+  }
 }
 
 test "a cell that needs an argument by cases is filled" {

@@ -1,9 +1,13 @@
 // The selected cell, and what the keys do there.
 import extra/data_table/cells
 import ../algebra/operation { Cell, Element, Fact }
+import ../prospects { Prospect, prospects_at }
 import ./editor
 
 pub const grid_id = "grid"
+
+// This is spent on each element whenever the cursor moves, so it has to be small.
+const effort_per_prospect = 200
 
 // On a first visit, this is a cell of the example that associativity has filled.
 var chosen = Cell { row: 4, column: 3 }
@@ -26,6 +30,13 @@ pub live cited: List<Fact> = if editor.status == :contradictory {
   editor.found.built_on(fact)
 } else {
   editor.found.step_at(@cell)?.premises else []
+}
+
+// What each element would lead to. There are none unless the selected cell is empty.
+pub live prospects: List<Prospect> = if editor.found.empty_cells().has(@cell) {
+  prospects_at(editor.found, @cell, effort_per_prospect)
+} else {
+  []
 }
 
 task drop_stale_draft {

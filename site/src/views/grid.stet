@@ -56,6 +56,7 @@ view Square(cell: Cell) {
   live is_selected = cell == cursor.cell
   live name: Text = if @product is some(product) { editor.labels.of(product) } else { "" }
 
+  // allow(a11y): The table has the focus, and hears the keys for all its cells.
   <td
     id="cell-{cell.row}-{cell.column}"
     class="square is-{@origin.name}"
@@ -65,7 +66,6 @@ view Square(cell: Cell) {
     aria-label="{editor.labels.cell(cell)}: {@origin.name} {@name}"
     style.--hue="{hue_of(@product else 0)}"
     style.--wave="{cell.row + cell.column}"
-    // allow(a11y): The table has the focus, and hears the keys for all its cells.
     on.click={cursor.go_to(cell)}
   >
     if @is_selected and not cursor.draft.is_empty() {

@@ -1,7 +1,7 @@
 // The panel that explains the selected cell, or else the contradiction.
 import widgets/tabs
 import ../algebra/operation { Cell, Fact }
-import ../logic/argument { Refutation, Step }
+import ../logic/argument { Case, Refutation, Split, Step }
 import ../state/cursor
 import ../state/editor
 import ../wording
@@ -28,7 +28,11 @@ pub view Reasoning() {
       }
     </tabs.Tabs>
     <tabs.Panel id="reasoning" class="explanation">
-      if @tab == :cell { <SelectedCell/> } else { <AllDeductions/> }
+      if @tab == :cell {
+        <SelectedCell key={(cursor.cell.row, cursor.cell.column)}/>
+      } else {
+        <AllDeductions/>
+      }
     </tabs.Panel>
   }
 }
@@ -84,7 +88,27 @@ view DeducedCell(step: Step) {
 }
 
 view EmptyCell(cell: Cell) {
+  live all = operation.elements(editor.theory.size)
+  live possible = @all.filter(a => cursor.prospects.get(a) is some(:possible))
+  live unsettled = @all.filter(a => cursor.prospects.get(a) is some(:unsettled))
+  live cases = @all.filter_map(option => {
+    some(:ruled_out(refutation)) = cursor.prospects.get(option) else return none
+    some(Case { option, twins: [], refutation })
+  })
+
   <header><h2>"{editor.labels.cell(cell)} = ?"</h2><span class="badge">"empty"</span></header>
+  if not @possible.is_empty() {
+    <p class="math lead">"It can be {editor.labels.alternatives(@possible)}."</p>
+  }
+  if not @unsettled.is_empty() {
+    <p class="math">
+      "A quick search couldn't tell whether it can be {editor.labels.alternatives(@unsettled)}."
+    </p>
+  }
+  if not @cases.is_empty() {
+    <h3 class="caption">"Ruled out"</h3>
+    <Cases split={Split { choice: :product(cell), cases: @cases }}/>
+  }
 }
 
 view AllDeductions() {

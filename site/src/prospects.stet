@@ -1,0 +1,68 @@
+// What would come of putting each element in an empty cell.
+import ./algebra/operation { Cell, Element, Fact }
+import ./findings { Findings }
+import ./logic/argument { Refutation, check_refutation }
+import ./logic/theory { is_completion, is_impossible }
+import ./search/cases { Outcome, Search, any_depth }
+
+pub type Prospect = possible | ruled_out(Refutation) | unsettled
+
+// A product is only called possible if some finished table has it, and ruled out if none does.
+pub spec fn is_right(findings: Findings, fact: Fact, prospect: Prospect) -> Bool {
+  match prospect {
+    :possible => not is_impossible(findings.theory, findings.typed + [fact])
+    :ruled_out(_) => is_impossible(findings.theory, findings.typed + [fact])
+    :unsettled => true
+  }
+}
+
+// Returns a prospect for each element, or nothing if the table already has a contradiction.
+pub fn prospects_at(findings: Findings, cell: Cell, effort_each: Int) -> List<Prospect> {
+  claim result.size <= findings.theory.size
+  claim every a in 0..result.size {
+    is_right(findings, Fact(cell.row, cell.column, a), result[a])
+  }
+
+  if findings.contradiction is not none { return [] }
+  var search = Search(findings.theory, findings.known(), 0) catch _ {
+    panic("a contradiction was missed")
+  }
+
+  var all = List<Prospect>()
+  for a in 0..findings.theory.size {
+    fact = Fact(cell.row, cell.column, a)
+    search.effort = effort_each
+    all.push(checked(findings, fact, try_out(edit search, findings, fact)))
+  }
+
+  all
+}
+
+fn try_out(edit search: Search, findings: Findings, fact: Fact) -> Outcome {
+  if findings.completions.first_where(op => op.has(fact)) is some(op) { return :finished(op) }
+  search.suppose([fact], any_depth)
+}
+
+fn checked(findings: Findings, fact: Fact, take outcome: Outcome) -> Prospect {
+  claim is_right(findings, fact, result)
+
+  match take outcome {
+    :finished(op) => {
+      if not is_completion(op, findings.theory, findings.typed + [fact]) {
+        panic("the search finished a table wrongly")
+      }
+
+      :possible
+    }
+    :refuted(refutation) => {
+      known = findings.known()
+      is_grounded = refutation.premises.all(premise => premise == fact or known.has(premise))
+      if not (is_grounded and check_refutation(findings.theory, refutation)) {
+        panic("the search ruled out a product wrongly")
+      }
+
+      :ruled_out(refutation)
+    }
+    :unsettled => :unsettled
+  }
+}

@@ -1,0 +1,54 @@
+// A button for each element, for touch screens and for names that are hard to type.
+import icons { Icon }
+import ../algebra/operation { elements }
+import ../state/cursor
+import ../state/editor
+import ./tokens { hue_of }
+
+pub view Keypad() {
+  live typed = editor.current.typed_at(cursor.cell)?.product
+
+  <div class="keypad" role="group" aria-label="Set the selected cell">
+    <span class="math target">"{editor.labels.cell(cursor.cell)} ="</span>
+    for a in elements(editor.theory.size) {
+      <button
+        class="plain token"
+        class.ruled-out={cursor.prospects.get(a) is some(:ruled_out(_))}
+        style.--hue="{hue_of(a)}"
+        aria-label="Enter {editor.labels.of(a)}"
+        aria-pressed={@typed == a}
+        on.click={
+          cursor.enter(a)
+          Window.focus(cursor.grid_id)
+        }
+      >
+        {editor.labels.of(a)}
+      </button>
+    }
+    <button
+      class="icon ghost"
+      aria-label="Clear this cell"
+      data-tip="Clear this cell"
+      disabled={@typed is none}
+      on.click={
+        cursor.clear()
+        Window.focus(cursor.grid_id)
+      }
+    >
+      <Icon name={icons.delete}/>
+    </button>
+  </div>
+  <p class="hint danger" role="alert">{cursor.complaint}</p>
+  if cursor.complaint.is_empty() {
+    <p class="hint muted">
+      "Solid cells are typed, and pale ones are forced. "
+      <span>
+        "Type a name to fill a cell. "
+        <kbd>"Del"</kbd>
+        " clears it, and "
+        <kbd>"Enter"</kbd>
+        " finds the next empty one."
+      </span>
+    </p>
+  }
+}
