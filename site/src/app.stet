@@ -4,6 +4,7 @@ import ./views/grid { Grid }
 import ./views/keypad { Keypad }
 import ./views/reasoning { Reasoning }
 import ./views/setup { Setup }
+import ./views/status { Status }
 import ./views/toolbar { Toolbar }
 
 view Page() {
@@ -18,6 +19,7 @@ view Page() {
     <main class="workbench">
       <aside class="setup" aria-label="Elements and laws"><Setup/></aside>
       <section class="table-area" aria-label="Table">
+        <Status/>
         <Grid/>
         <Keypad/>
       </section>

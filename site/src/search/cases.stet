@@ -22,11 +22,11 @@ pub type Search { pub readonly board: Board, pub effort: Int, rng: random.Rng }
 pub fn Search.new(theory: Theory, given: [Fact], effort: Int, seed: Int = 0) -> Search
     fails Refutation {
   var search = Search { board: Board(theory), effort, rng: random.new(seed) }
-  search.start(given) catch refutation { fail refutation.after(search.board.steps) }
+  search.add_given(given) catch refutation { fail refutation.after(search.board.steps) }
   search
 }
 
-fn Search.start(edit self, given: [Fact]) fails Refutation {
+pub fn Search.add_given(edit self, given: [Fact]) fails Refutation {
   for fact in given { @board.suppose(fact) }
   consequences.add_axioms(edit @board)
   _ = @fill_in()
