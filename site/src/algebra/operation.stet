@@ -25,6 +25,7 @@ pub fn Fact.fits(self, size: TableSize) -> Bool {
 
 pub fn elements(size: TableSize) -> List<Element> {
   claim result.size == size and every a in 0..size { result[a] == a }
+  claim every a: Element { result.has(a) == (a < size) }
 
   List.filled_by(size, a => Element(a))
 }

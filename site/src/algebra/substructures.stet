@@ -1,0 +1,85 @@
+// The subsets of a finished table that are closed under its operation. In a finite group, those
+// are just its subgroups.
+import ./operation { Element, Operation, elements }
+
+pub spec fn is_closed(op: Operation, members: [Element]) -> Bool {
+  every a in members {
+    every b in members { members.has(op.times(a, b)) }
+  }
+}
+
+pub fn includes(larger: [Element], smaller: [Element]) -> Bool { smaller.all(a => larger.has(a)) }
+
+// The smallest closed subset that has these elements, in the table's order.
+pub fn generated_by(op: Operation, generators: [Element]) -> List<Element> {
+  require generators.all(a => a < op.size)
+  claim includes(result, generators) and is_closed(op, result)
+  claim every other: List<Element> {
+    if includes(other, generators) and is_closed(op, other) { includes(other, result) }
+  }
+
+  var members = elements(op.size).filter(a => generators.has(a))
+  loop {
+    invariant includes(members, generators) and members.all(a => a < op.size)
+    invariant every other: List<Element> {
+      if includes(other, generators) and is_closed(op, other) { includes(other, members) }
+    }
+
+    new = missing_product(op, members) else return members
+    members.insert(members.count(a => a < new), new)
+  }
+}
+
+fn missing_product(op: Operation, members: [Element]) -> Element? {
+  claim (result is none) == is_closed(op, members)
+  claim if result is some(product) {
+    any a in members {
+      any b in members { op.times(a, b) == product }
+    }
+  }
+
+  for a in members {
+    for b in members {
+      if not members.has(op.times(a, b)) { return op.times(a, b) }
+    }
+  }
+
+  none
+}
+
+// `generators` is as short a list as will generate the members.
+pub data Substructure { members: List<Element>, generators: List<Element> }
+
+// Every closed subset but the empty one, smallest first. There can be 4,095 of them.
+pub fn all_substructures(op: Operation) -> List<Substructure> {
+  var found: List<Substructure> = [Substructure { members: [], generators: [] }]
+  var seen = Set<List<Element>>()
+
+  // Each is extended in the order it was found, so a subset is first reached by its fewest
+  // generators.
+  var next = 0
+  while next < found.size {
+    for a in 0..op.size {
+      if found[next].members.has(a) { continue }
+      members = generated_by(op, found[next].members + [a])
+      if seen.has(members) { continue }
+      seen.add(members)
+      found.push(Substructure { members, generators: found[next].generators + [a] })
+    }
+
+    next += 1
+  }
+
+  found[1..].sorted_by(it => it.members.size)
+}
+
+// Whether a subgroup's left and right cosets are the same.
+pub fn is_normal(op: Operation, members: [Element]) -> Bool {
+  elements(op.size)
+    .all(g => includes(members.map(h => op.times(g, h)), members.map(h => op.times(h, g))))
+}
+
+// The elements that commute with all the others.
+pub fn center(op: Operation) -> List<Element> {
+  elements(op.size).filter(a => op.row(a) == op.column(a))
+}
