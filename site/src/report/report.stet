@@ -1,0 +1,117 @@
+// What there is to say about a finished table. The page and every export read it from here.
+import ../algebra/checks { Counterexample }
+import ../algebra/kinds { Kind }
+import ../algebra/laws { Law }
+import ../algebra/operation { Element, Operation }
+import ../algebra/small_groups { SmallGroup }
+import ../algebra/substructures { Substructure }
+import ../names { Names }
+
+pub data Profile { element: Element, inverses: List<Element>, generates: List<Element> }
+
+// In a group this is the least power that gives the identity, and it makes sense in any other
+// table.
+pub fn Profile.order(self) -> Int { @generates.size }
+
+pub type Report {
+  pub readonly op: Operation,
+  pub readonly kind: Kind,
+  pub readonly group: SmallGroup?,
+  pub readonly identity: Element?,
+  pub readonly center: List<Element>,
+  pub readonly profiles: List<Profile>,
+  pub readonly substructures: List<Substructure>,
+}
+  claim @kind.is_group() == laws.is_group(@op)
+  claim (@group is not none) == laws.is_group(@op)
+
+pub fn Report.new(op: Operation) -> Report {
+  identity = checks.identity_of(op)
+  profiles = operation.elements(op.size).map(element => Profile {
+    element,
+    inverses: if identity is some(e) { checks.inverses_of(op, element, e) } else { [] },
+    generates: substructures.generated_by(op, [element]),
+  })
+
+  Report {
+    op,
+    kind: kinds.kind_of(op),
+    group: small_groups.identify(op),
+    identity,
+    center: substructures.center(op),
+    profiles,
+    substructures: substructures.all_substructures(op),
+  }
+}
+
+pub fn Report.title(self) -> Text { @group?.name else "{@kind.title} of order {@op.size}" }
+
+// Says what was checked to call it a group, or else why it isn't one.
+pub fn Report.verdict(self, names: Names) -> Text {
+  for law in kinds.laws_of(:group) {
+    if @objection(names, law) is some(reason) { return "It isn't a group: {reason}." }
+  }
+
+  triples = @op.size.pow(3).with_noun("triple", "triples")
+  inverses = @op.size.with_noun("inverse", "inverses")
+  "It's a group: {triples}, the identity and {inverses} were all checked."
+}
+
+pub fn Report.small_group_id(self) -> Text? { "SmallGroup({@op.size}, {(try @group).number})" }
+
+// The whole table is its own largest substructure.
+pub fn Report.generators(self) -> List<Element> {
+  @substructures[@substructures.size - 1].generators
+}
+
+pub fn Report.substructures_title(self) -> Text {
+  count = @substructures.size
+  if @kind.is_group() {
+    count.with_noun("subgroup", "subgroups")
+  } else {
+    count.with_noun("closed subset", "closed subsets")
+  }
+}
+
+pub fn Report.is_normal(self, members: [Element]) -> Bool {
+  @kind.is_group() and substructures.is_normal(@op, members)
+}
+
+// Shows how the table breaks a law, or returns none if it obeys it.
+pub fn Report.objection(self, names: Names, law: Law) -> Text? {
+  describe(names, @op, try checks.counterexample(@op, law))
+}
+
+fn describe(names: Names, op: Operation, found: Counterexample) -> Text {
+  match found {
+    :not_associative(a, b, c) =>
+      names.unequal_groupings(a, b, c, op.times(op.times(a, b), c), op.times(a, op.times(b, c)))
+    :no_identity(changed) => {
+      proofs = operation.elements(op.size).map(e => change_by(names, op, e, changed[e]))
+      "no element is an identity, since {proofs.join(", ")}"
+    }
+    :no_inverse(a, _) => "{names.of(a)} has no inverse"
+    :not_commutative(a, b) => "{equation(names, op, a, b)}, but {equation(names, op, b, a)}"
+    :not_once_in_row(a, b) => "row {names.of(a)} {occurrences(names, op.row(a), b)}"
+    :not_once_in_column(a, b) => "column {names.of(a)} {occurrences(names, op.column(a), b)}"
+    :not_idempotent(a) => equation(names, op, a, a)
+    :not_distributive(a, b, c) => {
+      left = names.of(op.times(op.times(a, b), c))
+      right = names.of(op.times(op.times(a, c), op.times(b, c)))
+      "{names.grouped_left(a, b, c)} = {left}, but {names.distributed(a, b, c)} = {right}"
+    }
+  }
+}
+
+fn equation(names: Names, op: Operation, a: Element, b: Element) -> Text {
+  "{names.pair(a, b)} = {names.of(op.times(a, b))}"
+}
+
+fn change_by(names: Names, op: Operation, e: Element, a: Element) -> Text {
+  if op.times(e, a) != a { equation(names, op, e, a) } else { equation(names, op, a, e) }
+}
+
+fn occurrences(names: Names, line: [Element], a: Element) -> Text {
+  count = line.count(other => other == a)
+  if count == 0 { "has no {names.of(a)}" } else { "has {names.of(a)} in {count} places" }
+}
