@@ -63,6 +63,8 @@ pub fn Names.list(self, members: [Element]) -> Text { members.map(a => @of(a)).j
 
 pub fn Names.set(self, members: [Element]) -> Text { "\{{@list(members)}}" }
 
+pub fn Names.span(self, generators: [Element]) -> Text { "⟨{@list(generators)}⟩" }
+
 pub fn Names.alternatives(self, members: [Element]) -> Text {
   if members.size < 2 { return @list(members) }
   last = members.size - 1
