@@ -59,3 +59,7 @@
     min-height: 24rem;
   }
 }
+
+.report {
+  grid-area: report;
+}

@@ -1,8 +1,10 @@
 import widgets/toasts
 import widgets/tooltips
+import ./state/editor
 import ./views/grid { Grid }
 import ./views/keypad { Keypad }
 import ./views/reasoning { Reasoning }
+import ./views/results { Results }
 import ./views/setup { Setup }
 import ./views/status { Status }
 import ./views/toolbar { Toolbar }
@@ -24,6 +26,9 @@ view Page() {
         <Keypad/>
       </section>
       <section class="reasoning card" aria-label="Reasoning"><Reasoning/></section>
+      if editor.found.finished() is some(op) {
+        <section class="report card" aria-label="Report"><Results op={op}/></section>
+      }
     </main>
     <toasts.ToastList/>
     <tooltips.Tooltips/>

@@ -5,6 +5,7 @@ import ../finishing { finishing_moves }
 import ../state/cursor
 import ../state/editor
 import ../wording
+import ./results { report_id }
 
 pub view Status() {
   live empty = editor.found.empty_cells().size
@@ -24,6 +25,11 @@ pub view Status() {
       }
     </div>
     if editor.is_searching { <span class="spinner"></span> }
+    if editor.status == :complete {
+      <button class="primary" on.click={Window.scroll_to(report_id)}>
+        <Icon name={icons.arrow_down}/>"See the report"
+      </button>
+    }
     if @empty > 0 and not editor.found.completions.is_empty() {
       <button class="primary" on.click={finish()}>
         <Icon name={icons.dices}/>"Finish it for me"

@@ -1,0 +1,59 @@
+import test_tabs { BrowserTab, css, open_tab, role }
+import ./examples { Example }
+import ./page_helpers { open_empty, open_sheet, type_at }
+
+with test_tabs
+
+fn column(tab: BrowserTab, number: Int) -> List<Text> {
+  tab.texts(css("#profiles tbody tr > :nth-child({number})"))
+}
+
+test "a finished group gets its report, which follows the table and goes when a cell is cleared" {
+  tab = open_tab("/")
+  expect tab.count(css("#report")) == 0
+  type_at(tab, 3, 1, "z")
+  expect tab.texts(css("#report h2")) == ["Symmetric group S₃"]
+  expect tab.is_visible("It's a group: 216 triples, the identity and 6 inverses were all checked.")
+  expect tab.texts(css(".summary dd")) == ["e", "p, x", "\{e}", "SmallGroup(6, 1)"]
+  expect column(tab, 2) == ["e", "q", "p", "x", "y", "z"]
+  expect column(tab, 3) == ["1", "3", "3", "2", "2", "2"]
+  expect column(tab, 4)[2..4] == [`{e, p, q}`, `{e, x}`]
+  expect tab.texts(css(".subsets li")) == [
+    `⟨e⟩ = {e} normal`,
+    `⟨x⟩ = {e, x}`,
+    `⟨y⟩ = {e, y}`,
+    `⟨z⟩ = {e, z}`,
+    `⟨p⟩ = {e, p, q} normal`,
+    `⟨p, x⟩ = {e, p, q, x, y, z} normal`,
+  ]
+
+  tab.press("y")
+  expect tab.texts(css("#report h2")) == ["Cyclic group C₆"]
+  expect column(tab, 3) == ["1", "3", "3", "2", "6", "6"]
+  tab.press("delete")
+  expect tab.count(css("#report")) == 0
+}
+
+test "a loop's report gives a triple that stops it being a group" {
+  tab = open_sheet(Example.almost_group.sheet())
+  expect tab.texts(css("#report h2")) == ["Loop of order 5"]
+  expect tab.is_visible("It isn't a group: (a·a)·b = b, but a·(a·b) = d.")
+  expect tab.texts(css(".verdicts b")) == ["Identity", "Inverses", "Latin rows", "Latin columns"]
+  expect tab.texts(css(".summary dt")) == ["Identity", "Generated by", "Center"]
+}
+
+test "a group is recognized with no law ticked, wherever its identity is" {
+  tab = open_empty(2, [])
+  type_at(tab, 0, 0, "a e e a")
+  expect tab.texts(css("#report h2")) == ["Cyclic group C₂"]
+  expect tab.texts(css(".summary dd"))[0] == "a"
+}
+
+test "the report is copied in the format that's chosen" {
+  tab = open_sheet(Example.game.sheet())
+  tab.click(role(:tab, "JSON"))
+  tab.click(css("#report [role=tabpanel] button"))
+  copied = tab.copied() else ""
+  expect copied.contains("[0, 1, 0],\n    [1, 1, 2],\n    [0, 2, 2]")
+  expect copied.contains(`"identity": null`)
+}
