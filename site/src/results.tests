@@ -57,3 +57,24 @@ test "the report is copied in the format that's chosen" {
   expect copied.contains("[0, 1, 0],\n    [1, 1, 2],\n    [0, 2, 2]")
   expect copied.contains(`"identity": null`)
 }
+
+test "picking generators shows what they generate, and lights it in the diagram" {
+  tab = open_sheet(Example.clock.sheet())
+  expect tab.texts(css(".node")) == ["⟨0⟩", "⟨6⟩", "⟨4⟩", "⟨3⟩", "⟨2⟩", "⟨1⟩"]
+  tab.click("Generate from 8")
+  tab.click("Generate from 6")
+  expect tab.texts(css(".generated")) == [`⟨8, 6⟩ = {0, 2, 4, 6, 8, 10}`]
+  expect tab.texts(css(".node.lit")) == ["⟨0⟩", "⟨6⟩", "⟨4⟩", "⟨2⟩"]
+  tab.click("Generate from 6")
+  expect tab.attribute(css("polyline.lit"), "points") == "50,88 75,63"
+  tab.click("⟨3⟩")
+  expect tab.texts(css(".generated")) == [`⟨3⟩ = {0, 3, 6, 9}`]
+}
+
+test "picked generators don't carry over to a smaller table" {
+  tab = open_sheet(Example.clock.sheet())
+  tab.click("Generate from 11")
+  tab.click("Examples")
+  tab.click("Rock, paper, scissors")
+  expect tab.texts(css(".generated")) == ["Pick some elements to see what they generate."]
+}

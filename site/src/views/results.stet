@@ -25,7 +25,9 @@ pub view Results(op: Operation) {
       <Summary report={@report}/>
     </header>
     <section><h3>"Elements"</h3><Elements report={@report}/></section>
-    <section><h3>{@report.substructures_title()}</h3><Subsets report={@report}/></section>
+    <section>
+      <h3>{@report.substructures_title()}</h3><Subsets key={op.size} report={@report}/>
+    </section>
     <section><h3>"Every law, ticked or not"</h3><LawVerdicts report={@report}/></section>
     <section><h3>"Copy it out"</h3><Export report={@report}/></section>
   </div>
