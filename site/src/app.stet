@@ -1,5 +1,6 @@
 import widgets/toasts
 import widgets/tooltips
+import ./state/cursor
 import ./state/editor
 import ./views/grid { Grid }
 import ./views/keypad { Keypad }
@@ -10,7 +11,11 @@ import ./views/status { Status }
 import ./views/toolbar { Toolbar }
 
 view Page() {
-  <div class="page" on.keydown={toolbar.press(event)}>
+  <div
+    class="page"
+    on.keydown={toolbar.press(event)}
+    on.paste={if not event.in_text_field { cursor.paste(event.text) }}
+  >
     <header class="masthead">
       <hgroup>
         <h1>"Group Table Editor"</h1>

@@ -8,7 +8,7 @@ pub const max_length = 5
 pub const usual: List<Text> = ["e", "a", "b", "c", "d", "f", "g", "h", "i", "j", "k", "m"]
 
 // These would be ambiguous in an equation, a pasted table or an exported string.
-const reserved = `,·=?."\{}|`
+const reserved = `,·=?."\{}[]|`
 
 pub type Problem = too_long(Text) | reserved_character(Text) | repeated(Text)
 

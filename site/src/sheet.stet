@@ -43,6 +43,10 @@ pub fn Sheet.enter(edit self, fact: Fact) {
   @typed.push(fact)
 }
 
+pub fn Sheet.enter_all(edit self, facts: [Fact]) {
+  for fact in facts { @enter(fact) }
+}
+
 pub fn Sheet.clear(edit self, cell: Cell) {
   claim every fact: Fact {
     @typed.has(fact) == (old @typed.has(fact) and fact.cell() != cell)

@@ -77,3 +77,14 @@ test "editing goes on when the browser can't save" {
   type_at(tab, 0, 0, "a e")
   expect rows(tab) == ["a* e*", ". ."]
 }
+
+test "a pasted block goes in as one step, or not at all" {
+  tab = open_empty(3, [])
+  tab.click(cell(1, 1))
+  tab.paste(css("#grid"), "a b\ne w")
+  expect tab.is_visible("Nothing was pasted: no element is called “w”.") and tab.is_disabled("Undo")
+  tab.paste(css("#grid"), "a b\ne .")
+  expect rows(tab) == [". . .", ". a* b*", ". e* ."]
+  tab.click("Undo")
+  expect rows(tab) == [". . .", ". . .", ". . ."]
+}

@@ -1,6 +1,7 @@
 // The selected cell, and what the keys do there.
 import extra/data_table/cells
 import ../algebra/operation { Cell, Element, Fact }
+import ../pasting
 import ../prospects { Prospect, prospects_at }
 import ./editor
 
@@ -72,6 +73,16 @@ pub fn clear() {
     @complaint =
       "{editor.labels.cell(target)} is forced. To free it, clear a typed cell or untick a law."
   }
+}
+
+pub fn paste(text: Str) {
+  cancel_draft()
+  facts = pasting.read_block(text, editor.labels, @cell) catch refusal {
+    @complaint = refusal.message()
+    return
+  }
+
+  editor.change(sheet => sheet.enter_all(facts))
 }
 
 pub fn keep_draft() {

@@ -26,7 +26,7 @@
 
 .hint {
   min-height: 2.6rem;
-  max-width: 28rem;
+  max-width: 32rem;
   margin: 0 auto;
   font-size: 0.82rem;
   text-align: center;

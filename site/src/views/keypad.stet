@@ -43,7 +43,7 @@ pub view Keypad() {
     <p class="hint muted">
       "Solid cells are typed, and pale ones are forced. "
       <span>
-        "Type a name to fill a cell. "
+        "Type a name, or paste rows. "
         <kbd>"Del"</kbd>
         " clears it, and "
         <kbd>"Enter"</kbd>

@@ -50,9 +50,6 @@ fn outlook() -> Str {
 
 fn finish() {
   moves = finishing_moves(editor.found, editor.quick_effort, Random.below(1_000_000))
-  editor.change(sheet => {
-    for fact in moves { sheet.enter(fact) }
-  })
-
+  editor.change(sheet => sheet.enter_all(moves))
   Window.focus(cursor.grid_id)
 }
