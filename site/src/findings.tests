@@ -86,3 +86,15 @@ test "each cell's derivation is a valid argument from typed cells alone" {
     expect argument.check_steps(findings.theory, typed, steps)
   }
 }
+
+test "whatever part of a real table is typed, the deductions agree with the rest" (
+  example: Example,
+  kept: List<Cell>,
+) {
+  set_time_limit(120s)
+  whole = findings_of(example)
+  op = whole.completions.first() else return
+  typed = operation.cells(op.size).filter(cell => kept.has(cell)).map(cell => op.fact_at(cell))
+  findings = Findings(whole.theory, typed, 500)
+  expect findings.contradiction is none and findings.steps.all(step => op.has(step.fact))
+}

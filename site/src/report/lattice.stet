@@ -11,7 +11,8 @@ pub data Point { x: Int, y: Int }
 // A line that passes a level has a place of its own there, so that it doesn't run through a node.
 pub data Line { lower: Size, upper: Size, points: List<Point> = [] }
 
-pub data Lattice { levels: Int, nodes: List<Point>, lines: List<Line> }
+// `across` is how many places its widest level has.
+pub data Lattice { levels: Int, nodes: List<Point>, lines: List<Line>, across: Int = 1 }
 
 type Place = node(Size) | passing_line(Size)
 
@@ -29,6 +30,7 @@ pub fn lay_out(all: [Substructure]) -> Lattice? {
   for level in 0..levels {
     places = lattice.places_on(level, heights)
     if places.size > max_across { return none }
+    lattice.across = max(lattice.across, places.size)
     for at, place in places {
       lattice.put(place, Point { x: middle_of(at, places.size), y: 100 - middle_of(level, levels) })
     }

@@ -10,7 +10,7 @@ import ../sheet { Sheet }
 // The quick search runs between a key and the next frame. If that leaves cells unsettled, the deep
 // one takes over in a worker.
 pub const quick_effort = 1500
-pub const deep_effort = 100_000
+pub const deep_effort = 400_000
 
 var history = undo.History<Sheet>.new()
 var deep: Findings? = none

@@ -12,7 +12,11 @@ pub view Steps(steps: [Step]) {
     if not @axioms.is_empty() {
       <li>
         <div class="claim">
-          <b class="math">{@axioms.map(step => editor.labels.fact(step.fact)).join(", ")}</b>
+          for at, step in @axioms key at {
+            <b class="math">
+              {editor.labels.fact(step.fact)} if at + 1 < @axioms.size { "," }
+            </b>
+          }
           for rule in Set.of(@axioms.map(step => Text(wording.rule(step)))) {
             <small class="muted">{rule}</small>
           }

@@ -41,7 +41,7 @@ pub view Keypad() {
   <p class="hint danger" role="alert">{cursor.complaint}</p>
   if cursor.complaint.is_empty() {
     <p class="hint muted">
-      "Solid cells are typed, and pale ones are forced. "
+      "Solid cells are typed, and faint ones are forced. "
       <span>
         "Type a name, or paste rows. "
         <kbd>"Del"</kbd>

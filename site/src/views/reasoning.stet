@@ -133,5 +133,12 @@ view Contradiction(refutation: Refutation) {
     if not refutation.is_immediate() { <h3 class="caption">"Here is why"</h3> }
     <Argument refutation={refutation}/>
     <p class="math lead">"So {wording.conflict(editor.labels, refutation)}."</p>
+    <p class="muted">
+      if refutation.premises.is_empty() {
+        "To go on, untick a law or change the size."
+      } else {
+        "To go on, change a cell that's ringed in red, or untick a law."
+      }
+    </p>
   </div>
 }

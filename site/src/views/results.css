@@ -44,6 +44,18 @@ section :global(td) {
   font: 1.1rem var(--font-math);
 }
 
+section :global(td),
+section :global(th) {
+  min-width: 0;
+}
+
+@media (max-width: 30rem) {
+  section :global(td),
+  section :global(th) {
+    padding-inline: 0 0.6rem;
+  }
+}
+
 .summary {
   display: flex;
   flex-wrap: wrap;

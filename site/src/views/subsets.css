@@ -11,6 +11,10 @@ li {
   break-inside: avoid;
 }
 
+.scroller {
+  overflow-x: auto;
+}
+
 .lattice {
   position: relative;
   height: calc(var(--levels) * 3.6rem);

@@ -16,12 +16,14 @@ pub view Subsets(report: Report) {
   live listed = report.substructures[..min(max_listed, report.substructures.size)]
 
   if @layout is some(layout) {
-    <Diagram
-      lattice={layout}
-      all={report.substructures}
-      lit={@generated}
-      on.pick={@generators = value}
-    />
+    <div class="scroller">
+      <Diagram
+        lattice={layout}
+        all={report.substructures}
+        lit={@generated}
+        on.pick={@generators = value}
+      />
+    </div>
   }
   <GeneratorPicker generators={edit @generators}/>
   <output class="math generated">
@@ -52,6 +54,7 @@ pub view Subsets(report: Report) {
 view Diagram(lattice: Lattice, all: [Substructure], lit: [Element], on.pick: List<Element>) {
   <div
     class="lattice"
+    style.min-width="{lattice.across * (editor.labels.longest() + 4)}ch"
     style.--levels="{lattice.levels}"
     role="group"
     aria-label="Which contain which"

@@ -1,0 +1,51 @@
+// The page at its largest, at its narrowest, and under random use.
+import test_tabs { css, open_tab, wait }
+import ./page_helpers { cell, open_empty, open_sheet, type_at }
+import ./examples { Example }
+import ./names
+
+with test_tabs
+
+test "a table with 4,095 closed subsets lists a few, and copies them all" {
+  set_time_limit(120s)
+  tab = open_empty(12, [:associative, :distributive])
+  tab.paste(css("#grid"), "{names.usual.join(" ")}\n".repeat(12))
+  expect tab.is_visible("4,095 closed subsets") and tab.count(css(".subsets li")) == 16
+  tab.click("Copy code")
+  expect (tab.copied() else "").lines().count(line => line.contains("⟨")) == 4095
+}
+
+test "a search that gives up says so, and claims nothing" {
+  set_time_limit(120s)
+
+  // No such table has an even size, but that takes a counting argument, which the search lacks.
+  tab = open_empty(12, [:commutative, :latin_rows, :idempotent])
+  wait(1s)
+  expect tab.is_visible("The search gave up before it could tell if this can be finished.")
+  expect not tab.is_visible("Finish it for me") and tab.count(css(".lead")) == 0
+  expect tab.has_text(
+    css(".explanation"),
+    "A quick search couldn't tell whether it can be e, a, b, f,",
+  )
+}
+
+test "a damaged save opens the first example" {
+  tab = open_empty(2, [])
+  tab.store(:local, "sheet", `{"labels":[],"theory":{"size":13,"ticked":[]}}`)
+  tab.reload()
+  expect tab.is_visible("4 typed, 20 forced, 12 empty")
+}
+
+test "the largest table and its report fit a phone" {
+  set_time_limit(120s)
+  tab = open_sheet(Example.clock.sheet())
+  tab.resize(390, 800)
+  expect not tab.overflows_horizontally(css("html"))
+  expect not tab.overflows_horizontally(css("#profiles"))
+}
+
+test "random use never breaks the page" {
+  set_time_limit(120s)
+  tab = open_sheet(each(Example.triangle, :impossible, :divisors).sheet())
+  tab.run_random_steps(80)
+}
