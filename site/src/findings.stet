@@ -78,6 +78,12 @@ pub fn Findings.finished(self) -> Operation? {
 }
 
 pub fn Findings.status(self) -> Status {
+  claim if result == :open {
+    every fact: Fact {
+      if @empty_cells().has(fact.cell()) { not follows(@theory, @typed, fact) }
+    }
+  }
+
   if @contradiction is not none { return :contradictory }
   empty = @empty_cells()
   if empty.is_empty() { return :complete }

@@ -8,15 +8,18 @@ pub spec fn is_closed(op: Operation, members: [Element]) -> Bool {
   }
 }
 
+pub spec fn is_smallest_closed(op: Operation, members: [Element], generators: [Element]) -> Bool {
+  includes(members, generators) and is_closed(op, members) and every other: List<Element> {
+    if includes(other, generators) and is_closed(op, other) { includes(other, members) }
+  }
+}
+
 pub fn includes(larger: [Element], smaller: [Element]) -> Bool { smaller.all(a => larger.has(a)) }
 
 // The smallest closed subset that has these elements, in the table's order.
 pub fn generated_by(op: Operation, generators: [Element]) -> List<Element> {
   require generators.all(a => a < op.size)
-  claim includes(result, generators) and is_closed(op, result)
-  claim every other: List<Element> {
-    if includes(other, generators) and is_closed(op, other) { includes(other, result) }
-  }
+  claim is_smallest_closed(op, result, generators)
 
   var members = elements(op.size).filter(a => generators.has(a))
   loop {

@@ -13,6 +13,32 @@ pub data Profile { element: Element, inverses: List<Element>, generates: List<El
 // table.
 pub fn Profile.order(self) -> Int { @generates.size }
 
+pub spec fn is_profile_of(op: Operation, a: Element, profile: Profile) -> Bool {
+  profile.element == a
+    and substructures.is_smallest_closed(op, profile.generates, [a])
+    and every b: Element {
+      profile.inverses.has(b)
+        == (b < op.size
+          and op.times(a, b) == op.times(b, a)
+          and laws.is_identity(op, op.times(a, b)))
+    }
+}
+
+fn profile_of(op: Operation, element: Element) -> Profile {
+  require element < op.size
+  claim is_profile_of(op, element, result)
+
+  Profile {
+    element,
+    inverses: if checks.identity_of(op) is some(e) {
+      checks.inverses_of(op, element, e)
+    } else {
+      []
+    },
+    generates: substructures.generated_by(op, [element]),
+  }
+}
+
 pub type Report {
   pub readonly op: Operation,
   pub readonly kind: Kind,
@@ -26,20 +52,17 @@ pub type Report {
   claim (@group is not none) == laws.is_group(@op)
 
 pub fn Report.new(op: Operation) -> Report {
-  identity = checks.identity_of(op)
-  profiles = operation.elements(op.size).map(element => Profile {
-    element,
-    inverses: if identity is some(e) { checks.inverses_of(op, element, e) } else { [] },
-    generates: substructures.generated_by(op, [element]),
-  })
+  claim result.op == op and result.profiles.size == op.size
+  claim every e: Element { (result.identity == e) == laws.is_identity(op, e) }
+  claim every a in 0..op.size { is_profile_of(op, a, result.profiles[a]) }
 
   Report {
     op,
     kind: kinds.kind_of(op),
     group: small_groups.identify(op),
-    identity,
+    identity: checks.identity_of(op),
     center: substructures.center(op),
-    profiles,
+    profiles: operation.elements(op.size).map(a => profile_of(op, a)),
     substructures: substructures.all_substructures(op),
   }
 }
