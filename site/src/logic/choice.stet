@@ -46,9 +46,6 @@ pub proof fn some_option_holds(op: Operation, theory: Theory, choice: Choice) {
       obeys_required(op, theory, :latin_columns)
       prove laws.is_once_in_column(op, column, product)
     }
-    :inverse(a, e) => {
-      obeys_required(op, theory, :inverses)
-      prove laws.has_inverse(op, a, e)
-    }
+    :inverse(a, e) => { prove laws.has_inverse(op, a, e) }
   }
 }

@@ -52,8 +52,8 @@ pub proof fn swap_stays_impossible(theory: Theory, swap: Swap, facts: [Fact], op
     keeps_law(swap, op, swapped, law)
   }
 
-  prove is_model(swapped, theory)
-  prove not has_all(swapped, facts)
+  // The swapped table is a model too, so it lacks one of the impossible facts.
+  prove is_model(swapped, theory) and not has_all(swapped, facts)
 }
 
 proof fn keeps_law(swap: Swap, op: Operation, swapped: Operation, law: laws.Law) {

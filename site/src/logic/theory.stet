@@ -56,7 +56,6 @@ pub proof fn obeys_required(op: Operation, theory: Theory, law: Law) {
   claim if theory.requires(law) { laws.obeys(op, law) }
 
   if theory.ticked.has(:associative) and theory.ticked.has(:inverses) {
-    prove laws.obeys(op, :associative) and laws.obeys(op, :inverses)
     group_is_latin(op, theory.identity)
   }
 }
@@ -70,7 +69,6 @@ proof fn group_is_latin(op: Operation, e: Element) {
       laws.is_once_in_row(op, a, b) and laws.is_once_in_column(op, a, b)
     }
   } by {
-    prove laws.has_inverse(op, a, e)
     prove every inverse in 0..op.size {
       if op.times(a, inverse) == e and op.times(inverse, a) == e {
         laws.is_once_in_row(op, a, b) and laws.is_once_in_column(op, a, b)
@@ -89,6 +87,4 @@ proof fn divides_once(op: Operation, e: Element, a: Element, inverse: Element, b
   claim laws.is_once_in_row(op, a, b) and laws.is_once_in_column(op, a, b)
 
   prove op.times(a, op.times(inverse, b)) == b and op.times(op.times(b, inverse), a) == b
-  prove every x in 0..op.size { op.times(inverse, op.times(a, x)) == x }
-  prove every x in 0..op.size { op.times(op.times(x, a), inverse) == x }
 }

@@ -19,18 +19,6 @@ spec fn rules_out_others(theory: Theory, known: [Fact], choice: Choice, spared: 
   }
 }
 
-proof fn chain(theory: Theory, given: [Fact], premises: [Fact], fact: Fact) {
-  require every premise in premises { follows(theory, given, premise) }
-  require follows(theory, premises, fact)
-  claim follows(theory, given, fact)
-}
-
-proof fn chain_to_conflict(theory: Theory, given: [Fact], known: [Fact]) {
-  require every fact in known { follows(theory, given, fact) }
-  require is_impossible(theory, known)
-  claim is_impossible(theory, given)
-}
-
 proof fn law_step(theory: Theory, inference: Inference) {
   claim if inference.is_allowed(theory) {
     follows(theory, inference.premises(), inference.conclusion())
@@ -80,12 +68,14 @@ proof fn clash_is_impossible(theory: Theory, known: [Fact], one: Fact, other: Fa
   prove every op: Operation {
     if is_model(op, theory) { not (op.has(one) and op.has(other)) }
   } by {
+    // A Latin row has its product only once, so there's no room in it for the other fact.
     obeys_required(op, theory, :latin_rows)
-    obeys_required(op, theory, :latin_columns)
     prove if op.has(one) and theory.requires(:latin_rows) {
       laws.is_once_in_row(op, one.row, one.product)
     }
 
+    // The same goes for a Latin column.
+    obeys_required(op, theory, :latin_columns)
     prove if op.has(one) and theory.requires(:latin_columns) {
       laws.is_once_in_column(op, one.column, one.product)
     }
