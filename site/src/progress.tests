@@ -49,3 +49,12 @@ test "a deeper search takes over, and its deductions go when a cell is cleared" 
   wait(1s)
   expect rows(tab)[2].starts_with(". .") and rows(tab)[1].starts_with("m .")
 }
+
+test "a deeper search's deductions go when their law is unticked" {
+  set_time_limit(120s)
+  tab = open_empty(12, [:associative, :commutative])
+  type_at(tab, 0, 1, "m m m")
+  wait(1s)
+  tab.click("Commutative")
+  expect progress(tab)[0] == "3 typed, 0 forced, 141 empty"
+}

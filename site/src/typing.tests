@@ -88,3 +88,17 @@ test "a pasted block goes in as one step, or not at all" {
   tab.click("Undo")
   expect rows(tab) == [". . .", ". . .", ". . ."]
 }
+
+test "half a name is kept when the table loses the focus, and dropped by Undo" {
+  var sheet = Example.divisors.sheet()
+  sheet.clear_all()
+  sheet.set_laws([])
+  tab = open_sheet(sheet)
+  type_at(tab, 0, 0, "1")
+  tab.click("All deductions")
+  expect rows(tab)[0] == "1* . . . . ."
+  type_at(tab, 0, 1, "1")
+  tab.press("ctrl+z")
+  tab.press("right")
+  expect rows(tab)[0] == ". . . . . ."
+}

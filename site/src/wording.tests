@@ -48,3 +48,9 @@ expect reported(3, :latin_columns, [Fact(0, 1, 2), Fact(2, 1, 2)])
   == "column b has c twice, at c·b and a·b"
 
 expect reported(3, :inverses, [Fact(1, 1, 1), Fact(2, 1, 1)]) == "b can't have an inverse"
+
+expect question(letters, :place_in_row(0, 1)) == "Row a needs b somewhere."
+expect question(letters, :place_in_column(0, 1)) == "Column a needs b somewhere."
+expect question(letters, :inverse(1, 0)) == "Some element has to be the inverse of b."
+expect dead_end(letters, :place_in_row(0, 1)) == "row a has no place for b"
+expect dead_end(letters, :place_in_column(0, 1)) == "column a has no place for b"

@@ -19,6 +19,9 @@ data Loaded is Json {
   identity: Int?,
   inverses: List<List<Int>>,
   orders: List<Int>,
+  generated_by_each: List<List<Int>>,
+  generators: List<Int>,
+  center: List<Int>,
   substructures: List<List<Int>>,
 }
 
@@ -66,6 +69,8 @@ test "the JSON reads back, and counts from 0" {
   expect not loaded.is_group and loaded.small_group_id is none and loaded.elements == signs.all
   expect loaded.laws.get("associative") == true and loaded.laws.get("inverses") == false
   expect loaded.identity == 2 and loaded.inverses == [[0], [], [2]] and loaded.orders == [2, 1, 1]
+  expect loaded.generated_by_each == [[0, 2], [1], [2]]
+  expect loaded.generators == [0, 1] and loaded.center == [0, 1, 2]
   expect loaded.substructures == [[1], [2], [0, 2], [1, 2], [0, 1, 2]]
   expect json.decode<Loaded>(write(:json, left_wins(), pair)).table == [[0, 0], [1, 1]]
 }

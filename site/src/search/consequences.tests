@@ -47,3 +47,13 @@ test "rewinding takes back a supposition and all that came of it" {
   expect board.rewind(mark).map(step => step.fact) == [Fact(1, 0, 2)]
   expect board.facts.is_empty() and board.clashing(Fact(0, 0, 2)) is none
 }
+
+test "either side of a triple gives the other, whichever premise comes last" {
+  sides = [Fact(3, 2, 5), Fact(0, 4, 5)]
+  premises = [Fact(0, 1, 3), Fact(1, 2, 4), sides[each(0..2)]]
+  last = premises[each(0..3)]
+  var board = drawn(6, [:associative], premises.filter(fact => fact != last))
+  board.suppose(last)
+  draw(edit board)
+  expect sides.all(fact => board.has(fact))
+}
