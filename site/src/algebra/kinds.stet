@@ -36,6 +36,8 @@ pub table laws_of(kind: Kind) -> List<Law> {
 
 pub fn Kind.is_group(self) -> Bool { self is :abelian_group | :group }
 
+claim every kind: Kind { (kind.title is "Group" | "Abelian group") == kind.is_group() }
+
 // What each name means in a textbook. It's kept apart from `laws_of`, which it checks.
 pub spec fn is_a(op: Operation, kind: Kind) -> Bool {
   is_semigroup = laws.is_associative(op)

@@ -49,6 +49,7 @@ pub type Report {
   pub readonly substructures: List<Substructure>,
 }
   claim @kind.is_group() == laws.is_group(@op)
+  claim kinds.is_best_kind(@op, @kind)
   claim (@group is not none) == laws.is_group(@op)
 
 pub fn Report.new(op: Operation) -> Report {
@@ -67,12 +68,21 @@ pub fn Report.new(op: Operation) -> Report {
   }
 }
 
-pub fn Report.title(self) -> Text { @group?.name else "{@kind.title} of order {@op.size}" }
+pub fn Report.title(self) -> Text {
+  claim if not laws.is_group(@op) { result == "{@kind.title} of order {@op.size}" }
+
+  @group?.name else "{@kind.title} of order {@op.size}"
+}
 
 // Says what was checked to call it a group, or else why it isn't one.
 pub fn Report.verdict(self, names: Names) -> Text {
-  for law in kinds.laws_of(:group) {
-    if @objection(names, law) is some(reason) { return "It isn't a group: {reason}." }
+  claim result.starts_with("It's a group: ") == laws.is_group(@op)
+  claim result.starts_with("It isn't a group: ") == not laws.is_group(@op)
+
+  if not @kind.is_group() {
+    // Where there's no identity, that's the objection to inverses.
+    reason = @objection(names, :associative) else @objection(names, :inverses) else never
+    return "It isn't a group: {reason}."
   }
 
   triples = @op.size.pow(3).with_noun("triple", "triples")
@@ -80,7 +90,11 @@ pub fn Report.verdict(self, names: Names) -> Text {
   "It's a group: {triples}, the identity and {inverses} were all checked."
 }
 
-pub fn Report.small_group_id(self) -> Text? { "SmallGroup({@op.size}, {(try @group).number})" }
+pub fn Report.small_group_id(self) -> Text? {
+  claim (result is not none) == laws.is_group(@op)
+
+  "SmallGroup({@op.size}, {(try @group).number})"
+}
 
 // The whole table is its own largest substructure.
 pub fn Report.generators(self) -> List<Element> {
@@ -102,6 +116,8 @@ pub fn Report.is_normal(self, members: [Element]) -> Bool {
 
 // Shows how the table breaks a law, or returns none if it obeys it.
 pub fn Report.objection(self, names: Names, law: Law) -> Text? {
+  claim (result is none) == laws.obeys(@op, law)
+
   describe(names, @op, try checks.counterexample(@op, law))
 }
 

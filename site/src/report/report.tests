@@ -22,6 +22,11 @@ test "a group's verdict counts what was checked" {
   expect report.substructures_title() == "6 subgroups"
 }
 
+test "a semigroup's verdict shows why each element isn't the identity" {
+  expect Report(Operation.from(2, (a, _) => a)).verdict(digits)
+    == "It isn't a group: no element is an identity, since 0·1 = 0, 1·0 = 1."
+}
+
 test "each broken law is shown by its elements" {
   rows = [[1, 2, 2], [0, 0, 1], [0, 1, 1]]
   report = Report(Operation.from(3, (a, b) => rows[a][b]))
