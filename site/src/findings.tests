@@ -78,6 +78,13 @@ test "a search that's cut short says so" {
   expect Findings(Theory { size: 12, ticked: group }, [], 1).status() == :unsettled
 }
 
+test "a full table is judged, even with no effort to spend" {
+  theory = Theory { size: 2, ticked: [:associative] }
+  most: List<Fact> = [Fact(0, 0, 1), Fact(0, 1, 0), Fact(1, 0, 0)]
+  expect Findings(theory, most + [Fact(1, 1, 1)], 0).status() == :complete
+  expect Findings(theory, most + [Fact(1, 1, 0)], 0).status() == :contradictory
+}
+
 test "each cell's derivation is a valid argument from typed cells alone" {
   findings = findings_of(each(Example.quaternions, :almost_group, :mirrors, :divisors))
   for step in findings.steps {

@@ -9,6 +9,8 @@ pub type TableSize = Int where 1 <= it <= max_size
 
 pub data Cell { row: Element, column: Element }
 
+pub spec fn Cell.fits(self, size: TableSize) -> Bool { @row < size and @column < size }
+
 // The statement that row·column = product.
 pub data Fact { row: Element, column: Element, product: Element }
 pub Fact is Json
@@ -32,7 +34,15 @@ pub fn elements(size: TableSize) -> List<Element> {
 
 // Every cell of a table, in reading order.
 pub fn cells(size: TableSize) -> List<Cell> {
-  elements(size).flat_map(row => elements(size).map(column => Cell { row, column }))
+  claim every cell: Cell { result.has(cell) == cell.fits(size) }
+
+  elements(size).flat_map(row => cells_in_row(size, row))
+}
+
+fn cells_in_row(size: TableSize, row: Element) -> List<Cell> {
+  claim every cell: Cell { result.has(cell) == (cell.row == row and cell.column < size) }
+
+  elements(size).map(column => Cell { row, column })
 }
 
 // A finished table. It always has room for the largest size, and the cells past `size` mean
