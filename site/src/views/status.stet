@@ -1,28 +1,18 @@
 // The line above the table that says how far along it is.
 import icons { Icon }
-import ../algebra/kinds
 import ../finishing { finishing_moves }
+import ../headline
 import ../state/cursor
 import ../state/editor
-import ../wording
 import ./results { report_id }
 
 pub view Status() {
   live empty = editor.found.empty_cells().size
-  live counts = "{editor.typed.size} typed, {editor.found.steps.size} forced"
 
   <div class="progress is-{editor.status.name}">
     <div role="status">
-      if editor.found.contradiction is some(refutation) {
-        <b>"This table can't be finished"</b>
-        <span>"It leads to this: {wording.conflict(editor.labels, refutation)}."</span>
-      } else if editor.found.finished() is some(op) {
-        <b>"Complete: {kinds.kind_of(op).title}"</b>
-        <span>{@counts}</span>
-      } else {
-        <b>"{@counts}, {@empty} empty"</b>
-        <span>{outlook()}</span>
-      }
+      <b>{headline.title(editor.found)}</b>
+      <span>{headline.detail(editor.found, editor.labels, editor.is_searching)}</span>
     </div>
     if editor.is_searching { <span class="spinner"></span> }
     if editor.status == :complete {
@@ -36,16 +26,6 @@ pub view Status() {
       </button>
     }
   </div>
-}
-
-fn outlook() -> Str {
-  if editor.is_searching { return "Looking for more forced cells…" }
-  if editor.status == :open { return "Each empty cell can still go more than one way." }
-  if editor.found.completions.is_empty() {
-    return "The search gave up before it could tell if this can be finished."
-  }
-
-  "It can be finished. The search gave up on some cells, which may be forced."
 }
 
 fn finish() {
