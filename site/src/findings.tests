@@ -1,14 +1,19 @@
+import random
 import ./algebra/laws { Law }
 import ./algebra/operation { Cell, Fact, Operation }
+import ./brute_force
+import ./drawn
 import ./examples { Example }
 import ./logic/theory { Theory, is_completion }
 import ./prospects
 import ./samples { findings_of }
+import ./state/editor { deep_effort }
 
 const plenty = 100_000
 const group: List<Law> = [:associative, :inverses]
 
 type Small = Int where 0 <= it < 3
+type Middling = Int where 4 <= it <= 6
 
 // Tries every way to fill the empty cells of a table of three.
 fn all_completions(theory: Theory, typed: [Fact]) -> List<Operation> {
@@ -57,6 +62,39 @@ test "exactly the cells that all completions share are filled" (
       is_used = all.any(op => op.fact_at(cell).product == a)
       expect if is_used { prospect is :possible } else { prospect is :ruled_out(_) }
     }
+  }
+}
+
+test "the search agrees with brute force on tables of four to six" (seed: u64, size: Middling) {
+  set_time_limit(120s)
+  var rng = random.new(seed)
+  sheet = drawn.sparse_sheet(edit rng, size)
+  (theory, typed) = (sheet.theory, sheet.typed)
+  findings = Findings(theory, typed, deep_effort)
+  shared = brute_force.shared_products(theory, typed) else {
+    expect findings.status() == :contradictory
+    return
+  }
+
+  expect findings.known().sorted_by(fact => (fact.row, fact.column)) == shared
+  expect findings.status() == if shared.size == size * size { Status.complete } else { :open }
+
+  cell = rng.choice(findings.empty_cells()) else return
+  all = prospects.prospects_at(findings, cell, plenty)
+  for a in 0..size {
+    is_used = brute_force.can_finish(theory, typed + [Fact(cell.row, cell.column, a)])
+    expect if is_used { all[a] is :possible } else { all[a] is :ruled_out(_) }
+  }
+}
+
+// Most contradictions in a drawn sheet are plain clashes, but many of these take cases to show.
+test "any other product in a forced cell is a contradiction" (seed: u64, size: Middling) {
+  set_time_limit(120s)
+  var rng = random.new(seed)
+  sheet = drawn.sparse_sheet(edit rng, size)
+  for step in Findings(sheet.theory, sheet.typed, deep_effort).steps {
+    wrong = Fact { ..step.fact, product: (step.fact.product + rng.between(1, size - 1)) % size }
+    expect Findings(sheet.theory, sheet.typed + [wrong], deep_effort).status() == :contradictory
   }
 }
 

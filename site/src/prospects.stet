@@ -18,7 +18,7 @@ pub spec fn is_right(findings: Findings, fact: Fact, prospect: Prospect) -> Bool
 
 // Returns a prospect for each element, or nothing if the table already has a contradiction.
 pub fn prospects_at(findings: Findings, cell: Cell, effort_each: Int) -> List<Prospect> {
-  claim result.size <= findings.theory.size
+  claim result.size == if findings.contradiction is none { findings.theory.size } else { 0 }
   claim every a in 0..result.size {
     is_right(findings, Fact(cell.row, cell.column, a), result[a])
   }

@@ -1,4 +1,4 @@
-// The examples, worked out for other tests to use.
+// The examples and some groups, worked out for other tests to use.
 import ./algebra/operation { Operation }
 import ./examples { Example }
 import ./findings { Findings }
@@ -10,4 +10,12 @@ pub fn findings_of(example: Example) -> Findings {
 
 pub fn table_of(example: Example) -> Operation {
   findings_of(example).finished() else panic("this example isn't complete")
+}
+
+// The group of rⁱ·sʲ with i < m and j < n, in which s·r = rᵗʷⁱˢᵗ·s and sⁿ = rᶜᵃʳʳʸ.
+pub fn metacyclic(m: Int, n: Int, twist: Int = 1, carry: Int = 0) -> Operation {
+  Operation.from(m * n, (a, b) => {
+    turns = a / m + b / m
+    (a % m + b % m * twist.pow(a / m) + turns / n * carry) % m + turns % n * m
+  })
 }

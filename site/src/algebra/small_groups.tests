@@ -1,13 +1,5 @@
-import ../samples { table_of }
+import ../samples { metacyclic, table_of }
 import ./operation { Operation }
-
-// The group of rⁱ·sʲ with i < m and j < n, in which s·r = rᵗʷⁱˢᵗ·s and sⁿ = rᶜᵃʳʳʸ.
-fn metacyclic(m: Int, n: Int, twist: Int = 1, carry: Int = 0) -> Operation {
-  Operation.from(m * n, (a, b) => {
-    turns = a / m + b / m
-    (a % m + b % m * twist.pow(a / m) + turns / n * carry) % m + turns % n * m
-  })
-}
 
 fn name_of(op: Operation) -> Text {
   group = identify(op) else return "not a group"
