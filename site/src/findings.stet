@@ -2,7 +2,7 @@
 // by passing the proved checks, so the claims below hold whatever the search does.
 import ./algebra/operation { Cell, Fact, Operation, TableSize }
 import ./logic/argument { Refutation, Step, check_refutation, check_steps }
-import ./logic/theory { Theory, follows, has_all, is_completion, is_impossible, is_model }
+import ./logic/theory { Theory, follows, has_all, is_completion, is_impossible, is_model, is_only_completion }
 import ./search/survey { Survey }
 
 pub type Findings {
@@ -86,6 +86,10 @@ fn contradicted(theory: Theory, typed: [Fact], take refutation: Refutation) -> F
   Findings { theory, typed, steps: refutation.steps, contradiction: refutation, completions: [] }
 }
 
+pub fn Findings.is_about(self, theory: Theory, typed: [Fact]) -> Bool {
+  @theory == theory and @typed == typed
+}
+
 pub fn Findings.known(self) -> List<Fact> { @typed + @steps.map(step => step.fact) }
 
 pub fn Findings.step_at(self, cell: Cell) -> read Step? {
@@ -132,12 +136,7 @@ pub fn Findings.finished(self) -> Operation? {
     is_model(op, @theory) and has_all(op, @typed) and every step in @steps { op.has(step.fact) }
   }
 
-  // It's the only way to finish the table.
-  claim if result is some(op) {
-    every fact: Fact {
-      if op.has(fact) { follows(@theory, @typed, fact) }
-    }
-  }
+  claim if result is some(op) { is_only_completion(op, @theory, @typed) }
 
   if not @empty_cells().is_empty() { return none }
   table = try @completions.first()

@@ -1,18 +1,39 @@
 // Picks one of the ways to finish a table.
-import ./algebra/operation { Fact }
+import ./algebra/operation { Fact, Operation }
 import ./findings { Findings }
+import ./logic/theory { has_all, is_completion, is_only_completion }
 import ./search/cases { Search }
 import ./search/survey
+import ./sheet { Sheet }
 
-// Returns a few more products to type, after which the laws force all the rest. It's empty if no
-// way to finish the table is known.
-pub fn finishing_moves(findings: Findings, effort: Int, seed: Int) -> List<Fact> {
-  fresh = survey.find_completion(findings.theory, findings.typed, effort, seed)
-  goal = fresh else findings.completions.first() else return []
-  moves_to(goal, findings) catch _ { panic("a part of a completion was refuted") }
+// Types a few more products, after which the laws force all the rest. It does nothing if no way to
+// finish the table is known.
+pub fn finish(edit sheet: Sheet, findings: Findings, effort: Int, seed: Int) {
+  require findings.is_about(sheet.theory, sheet.typed)
+  claim sheet.theory == old sheet.theory and sheet.labels == old sheet.labels
+  claim every fact in old sheet.typed { sheet.typed.has(fact) }
+  claim if not findings.completions.is_empty() {
+    any op: Operation { is_only_completion(op, sheet.theory, sheet.typed) }
+  }
+
+  fresh = survey.find_completion(sheet.theory, sheet.typed, effort, seed)
+  goal = fresh else findings.completions.first() else return
+  if not is_completion(goal, sheet.theory, sheet.typed) {
+    panic("the search finished a table wrongly")
+  }
+
+  sheet.enter_all(moves_to(goal, findings) catch _ { panic("a part of a completion was refuted") })
+
+  // This is what the page will work out next.
+  if Findings(sheet.theory, sheet.typed, effort).finished() is none {
+    panic("the table was left unfinished")
+  }
 }
 
-fn moves_to(goal: operation.Operation, findings: Findings) -> List<Fact> {
+fn moves_to(goal: Operation, findings: Findings) -> List<Fact> {
+  require goal.size == findings.theory.size
+  claim if succeeds { has_all(goal, result) }
+
   var search = Search(findings.theory, findings.typed, 0)
   var moves = List<Fact>()
 

@@ -1,12 +1,44 @@
+import random
 import ./algebra/checks
 import ./algebra/kinds { Kind }
+import ./algebra/operation { TableSize }
+import ./drawn
+import ./examples { Example }
 import ./findings { Findings }
 import ./logic/theory { Theory }
+import ./samples { findings_of }
+import ./sheet { Sheet }
+import ./state/editor { quick_effort }
 
 test "an empty table of every kind can be finished" {
   laws = kinds.laws_of(Kind.all[each(0..Kind.all.size)])
   theory = Theory { size: each(1, 2, 7, 12), ticked: laws }
-  moves = finishing_moves(Findings(theory, [], 1500), 1500, 1)
-  expect Findings(theory, moves, 0).finished() is some(op)
+  var sheet = Sheet(theory)
+  finish(edit sheet, Findings(theory, [], 1500), 1500, 1)
+  expect Findings(theory, sheet.typed, 0).finished() is some(op)
     and laws.all(law => checks.holds(op, law))
+}
+
+test "a drawn table keeps its typed cells and its deductions, and ends complete" (
+  seed: u64,
+  size: TableSize,
+) {
+  set_time_limit(120s)
+  var rng = random.new(seed)
+  var sheet = drawn.sparse_sheet(edit rng, size)
+
+  // As on the page, the findings may come from a deeper search than the one that finishes.
+  before = Findings(sheet.theory, sheet.typed, 4 * quick_effort)
+  if before.completions.is_empty() { return }
+  finish(edit sheet, before, each(0, quick_effort), rng.below(1000))
+  after = Findings(sheet.theory, sheet.typed, quick_effort)
+  expect sheet.typed[..before.typed.size] == before.typed and after.status() == :complete
+  expect after.finished() is some(op) and before.known().all(fact => op.has(fact))
+}
+
+test "a table that's impossible, or plainly complete, is left as it is" {
+  example = each(Example.impossible, :game)
+  var sheet = example.sheet()
+  finish(edit sheet, findings_of(example), quick_effort, 1)
+  expect sheet == example.sheet()
 }

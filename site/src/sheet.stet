@@ -38,12 +38,20 @@ pub fn Sheet.enter(edit self, fact: Fact) {
     @typed.has(other) == (other == fact or (old @typed.has(other) and other.cell() != fact.cell()))
   }
 
+  claim @theory == old @theory and @labels == old @labels
+
   if @typed.has(fact) { return }
   @clear(fact.cell())
   @typed.push(fact)
 }
 
 pub fn Sheet.enter_all(edit self, facts: [Fact]) {
+  // A typed product only goes if another is put in its cell.
+  claim every kept in old @typed {
+    @typed.has(kept) or any fact in facts { fact.cell() == kept.cell() and fact != kept }
+  }
+  claim @theory == old @theory and @labels == old @labels
+
   for fact in facts { @enter(fact) }
 }
 

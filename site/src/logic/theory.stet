@@ -42,6 +42,12 @@ pub spec fn is_impossible(theory: Theory, given: [Fact]) -> Bool {
   every op: Operation { not (is_model(op, theory) and has_all(op, given)) }
 }
 
+pub spec fn is_only_completion(op: Operation, theory: Theory, given: [Fact]) -> Bool {
+  is_model(op, theory) and has_all(op, given) and every fact: Fact {
+    if op.has(fact) { follows(theory, given, fact) }
+  }
+}
+
 pub fn is_completion(op: Operation, theory: Theory, given: [Fact]) -> Bool {
   claim result == (is_model(op, theory) and has_all(op, given))
 

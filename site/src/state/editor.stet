@@ -30,7 +30,7 @@ pub live can_undo = @history.can_undo()
 pub live can_redo = @history.can_redo()
 
 live quick = Findings(@theory, @typed, quick_effort)
-live is_deep_current = @deep is some(it) and it.theory == @theory and it.typed == @typed
+live is_deep_current = @deep is some(it) and it.is_about(@theory, @typed)
 
 pub live found: Findings = if @is_deep_current and @deep is some(deep) { deep } else { @quick }
 pub live status = @found.status()

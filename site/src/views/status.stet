@@ -1,6 +1,6 @@
 // The line above the table that says how far along it is.
 import icons { Icon }
-import ../finishing { finishing_moves }
+import ../finishing
 import ../headline
 import ../state/cursor
 import ../state/editor
@@ -29,7 +29,7 @@ pub view Status() {
 }
 
 fn finish() {
-  moves = finishing_moves(editor.found, editor.quick_effort, Random.below(1_000_000))
-  editor.change(sheet => sheet.enter_all(moves))
+  (found, seed) = (editor.found, Random.below(1_000_000))
+  editor.change(sheet => finishing.finish(edit sheet, found, editor.quick_effort, seed))
   Window.focus(cursor.grid_id)
 }
