@@ -24,7 +24,8 @@ fn Grid.breaks(self, law: Law, a: Int, b: Int) -> Bool {
     :associative => @any_element(c => differ(@times(ab, c), @times(a, @times(b, c))))
     :identity => b == e and (differ(ab, a) or differ(ba, a))
     :inverses => @breaks(:identity, a, b)
-      or (b == e and not @any_element(c => not differ(@times(a, c), e) and not differ(@times(c, a), e)))
+      or (b == e
+        and not @any_element(c => not differ(@times(a, c), e) and not differ(@times(c, a), e)))
     :commutative => differ(ab, ba)
     :latin_rows => ab is not none and @any_element(c => c != b and @times(a, c) == ab)
     :latin_columns => ab is not none and @any_element(c => c != a and @times(c, b) == ab)
@@ -94,7 +95,9 @@ pub fn shared_products(theory: Theory, typed: [Fact]) -> List<Fact>? {
       }
     }
 
-    if found.all(it => it.cells[cell] == usual) { shared.push(Fact(cell / grid.size, cell % grid.size, usual)) }
+    if found.all(it => it.cells[cell] == usual) {
+      shared.push(Fact(cell / grid.size, cell % grid.size, usual))
+    }
   }
 
   shared

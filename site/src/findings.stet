@@ -2,7 +2,9 @@
 // by passing the proved checks, so the claims below hold whatever the search does.
 import ./algebra/operation { Cell, Fact, Operation, TableSize }
 import ./logic/argument { Refutation, Step, check_refutation, check_steps }
-import ./logic/theory { Theory, follows, has_all, is_completion, is_impossible, is_model, is_only_completion }
+import ./logic/theory {
+  Theory, follows, has_all, is_completion, is_impossible, is_model, is_only_completion,
+}
 import ./search/survey { Survey }
 
 pub type Findings {

@@ -50,6 +50,7 @@ pub fn Sheet.enter_all(edit self, facts: [Fact]) {
   claim every kept in old @typed {
     @typed.has(kept) or any fact in facts { fact.cell() == kept.cell() and fact != kept }
   }
+
   claim @theory == old @theory and @labels == old @labels
 
   for fact in facts { @enter(fact) }

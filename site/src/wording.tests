@@ -1,10 +1,15 @@
+import random
 import ./algebra/laws { Law }
 import ./algebra/operation { Fact, TableSize }
+import ./drawn
 import ./findings { Findings }
-import ./logic/argument { Refutation, Step }
+import ./logic/argument { Case, Refutation, Split, Step }
 import ./logic/inference { Inference, Spread, Triple }
 import ./logic/theory { Theory }
 import ./names { Names }
+import ./proofreading { Reader }
+import ./prospects { prospects_at }
+import ./state/editor { quick_effort }
 
 // Every part has a different name, so a part that's written in the wrong place shows.
 const letters = Names { all: ["a", "b", "c", "p", "q", "r", "z", "w"] }
@@ -54,3 +59,49 @@ expect question(letters, :place_in_column(0, 1)) == "Column a needs b somewhere.
 expect question(letters, :inverse(1, 0)) == "Some element has to be the inverse of b."
 expect dead_end(letters, :place_in_row(0, 1)) == "row a has no place for b"
 expect dead_end(letters, :place_in_column(0, 1)) == "column a has no place for b"
+
+fn drawn_findings(seed: u64, size: TableSize) -> Findings {
+  var rng = random.new(seed)
+  sheet = drawn.sparse_sheet(edit rng, size)
+  Findings(sheet.theory, sheet.typed, quick_effort)
+}
+
+test "a contradiction's words lead from the blamed cells alone to a broken law" (
+  seed: u64,
+  size: TableSize,
+) {
+  set_time_limit(120s)
+  findings = drawn_findings(seed, size)
+  refutation = findings.contradiction else return
+  Reader { theory: findings.theory, known: refutation.premises }.read_refutation(refutation)
+}
+
+test "a deduction's words lead to it from the cells that it cites" (seed: u64, size: TableSize) {
+  set_time_limit(120s)
+  findings = drawn_findings(seed, size)
+  for step in findings.steps {
+    var reader = Reader { theory: findings.theory, known: step.premises }
+    reader.read_steps([step])
+  }
+
+  last = findings.steps.last() else return
+  in_full = findings.derivation(last.fact)
+  var reader = Reader { theory: findings.theory, known: in_full.typed }
+  reader.read_steps(in_full.steps)
+  expect reader.known.last() == last.fact and in_full.typed.all(it => findings.typed.has(it))
+}
+
+test "the words under an empty cell rule out the products that can't go there" (
+  seed: u64,
+  size: TableSize,
+) {
+  set_time_limit(120s)
+  findings = drawn_findings(seed, size)
+  cell = findings.empty_cells().first() else return
+  for option, prospect in prospects_at(findings, cell, 200) {
+    :ruled_out(refutation) = prospect else continue
+    split = Split { choice: :product(cell), cases: [Case { option, twins: [], refutation }] }
+    expect not Reader { theory: findings.theory, known: findings.known() }.read_cases(split)
+      .has(option)
+  }
+}
