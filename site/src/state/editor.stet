@@ -36,6 +36,9 @@ pub live found: Findings = if @is_deep_current and @deep is some(deep) { deep } 
 pub live status = @found.status()
 pub live is_searching = @quick.status() == :unsettled and not @is_deep_current
 
+// The findings that are shown are never those of an earlier table.
+tested claim @found.theory == @current.theory and @found.typed == @current.typed
+
 task search_deeper {
   run while @is_searching
   restart on @theory, @typed
