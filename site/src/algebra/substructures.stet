@@ -14,16 +14,24 @@ pub spec fn is_smallest_closed(op: Operation, members: [Element], generators: [E
   }
 }
 
+pub spec fn has_no_repeats(members: [Element]) -> Bool {
+  every later in 0..members.size {
+    every earlier in 0..later { members[earlier] != members[later] }
+  }
+}
+
 pub fn includes(larger: [Element], smaller: [Element]) -> Bool { smaller.all(a => larger.has(a)) }
 
 // The smallest closed subset that has these elements, in the table's order.
 pub fn generated_by(op: Operation, generators: [Element]) -> List<Element> {
   require generators.all(a => a < op.size)
   claim is_smallest_closed(op, result, generators)
+  claim has_no_repeats(result)
 
   var members = elements(op.size).filter(a => generators.has(a))
   loop {
     invariant includes(members, generators) and members.all(a => a < op.size)
+    invariant has_no_repeats(members)
     invariant every other: List<Element> {
       if includes(other, generators) and is_closed(op, other) { includes(other, members) }
     }
@@ -35,6 +43,7 @@ pub fn generated_by(op: Operation, generators: [Element]) -> List<Element> {
 
 fn missing_product(op: Operation, members: [Element]) -> Element? {
   claim (result is none) == is_closed(op, members)
+  claim if result is some(product) { not members.has(product) }
   claim if result is some(product) {
     any a in members {
       any b in members { op.times(a, b) == product }
@@ -83,6 +92,14 @@ pub fn is_normal(op: Operation, members: [Element]) -> Bool {
 }
 
 // The elements that commute with all the others.
+pub spec fn is_center(op: Operation, members: [Element]) -> Bool {
+  every a: Element {
+    members.has(a) == (a < op.size and every b in 0..op.size { op.times(a, b) == op.times(b, a) })
+  }
+}
+
 pub fn center(op: Operation) -> List<Element> {
+  claim is_center(op, result)
+
   elements(op.size).filter(a => op.row(a) == op.column(a))
 }

@@ -16,6 +16,8 @@ pub fn Profile.order(self) -> Int { @generates.size }
 pub spec fn is_profile_of(op: Operation, a: Element, profile: Profile) -> Bool {
   profile.element == a
     and substructures.is_smallest_closed(op, profile.generates, [a])
+    and substructures.has_no_repeats(profile.generates)
+    and profile.order() == profile.generates.size
     and every b: Element {
       profile.inverses.has(b)
         == (b < op.size
@@ -56,6 +58,7 @@ pub fn Report.new(op: Operation) -> Report {
   claim result.op == op and result.profiles.size == op.size
   claim every e: Element { (result.identity == e) == laws.is_identity(op, e) }
   claim every a in 0..op.size { is_profile_of(op, a, result.profiles[a]) }
+  claim substructures.is_center(op, result.center)
 
   Report {
     op,
