@@ -1,5 +1,8 @@
+import random
 import ../algebra/laws { Law }
-import ../algebra/operation { Operation }
+import ../algebra/operation { Operation, TableSize, elements }
+import ../drawn
+import ../equations { are_equal_by, blanks, comes_to, element, fact, term }
 import ../names { Names }
 
 const digits = Names { all: List.filled_by(12, i => "{i}") }
@@ -40,4 +43,55 @@ test "each broken law is shown by its elements" {
     "0·0 = 1",
     "(0·0)·1 = 0, but (0·1)·(0·1) = 1",
   ]
+}
+
+// Whether the words are true of the table, and are enough to break the law.
+fn is_sound(text: Str, op: Operation, law: Law) -> Bool {
+  if text.strip_prefix("no element is an identity, since ") is some(list) {
+    shown = list.split_text(", ").map(it => fact(it))
+    return (law is :identity | :inverses)
+      and shown.all(it => op.has(it))
+      and elements(op.size).all(
+        e => shown.any(
+          it => (it.row == e and it.product != it.column)
+            or (it.column == e and it.product != it.row)
+        )
+      )
+  }
+
+  known = operation.cells(op.size).map(cell => op.fact_at(cell))
+  match law {
+    :associative | :commutative | :distributive => blanks(text, "_ = _, but _ = _")
+        is some([left, x, right, y])
+      and are_equal_by(law, term(left), term(right))
+      and x != y
+      and comes_to(left, x, known)
+      and comes_to(right, y, known)
+    :identity => false
+    :inverses => blanks(text, "_ has no inverse") is some([a])
+      and Report(op).profiles[element(a)].inverses.is_empty()
+    :latin_rows =>
+      blanks(text, "row _ has _") is some([a, what]) and is_miscount(what, op.row(element(a)))
+    :latin_columns =>
+      blanks(text, "column _ has _") is some([a, what]) and is_miscount(what, op.column(element(a)))
+    :idempotent =>
+      blanks(text, "_·_ = _") is some([a, b, x]) and a == b and x != a and op.has(fact(text))
+  }
+}
+
+fn is_miscount(text: Str, line: [Element]) -> Bool {
+  if text.strip_prefix("no ") is some(a) { return not line.has(element(a)) }
+  blanks(text, "_ in _ places") is some([a, times])
+    and times != "1"
+    and times == "{line.count(it => it == element(a))}"
+}
+
+test "each objection to a drawn table is true as it's worded" (seed: u64, size: TableSize) {
+  set_time_limit(120s)
+  var rng = random.new(seed)
+  report = Report(drawn.table(edit rng, size))
+  for law in Law.all {
+    text = report.objection(Names { all: names.usual }, law) else continue
+    expect is_sound(text, report.op, law)
+  }
 }
