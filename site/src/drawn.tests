@@ -8,7 +8,7 @@ import ./logic/theory { Theory }
 import ./samples { metacyclic }
 import ./sheet { Sheet }
 
-pub fn shuffled(edit rng: Rng, op: Operation) -> Operation {
+fn shuffled(edit rng: Rng, op: Operation) -> Operation {
   order = rng.sample(elements(op.size), op.size)
   Operation.from(op.size, (a, b) => order.find(op.times(order[a], order[b])) else never)
 }
@@ -35,9 +35,10 @@ pub fn table(edit rng: Rng, size: TableSize) -> Operation {
   shuffled(edit rng, op)
 }
 
-// Types some cells of a table, and ticks most of its laws. Half of the sheets then get a wrong
+// Types up to half of a table, and ticks most of its laws. Half of the sheets then get a wrong
 // product or an extra law, which often makes them impossible.
-pub fn sheet(edit rng: Rng, size: TableSize, typed_cells: Size) -> Sheet {
+pub fn sparse_sheet(edit rng: Rng, size: TableSize) -> Sheet {
+  typed_cells = rng.below(size * size / 2 + 1)
   op = table(edit rng, size)
   ticked = Law.all.filter(law => checks.holds(op, law) and rng.chance(0.8))
   identity = checks.identity_of(op) else rng.below(size)
@@ -53,10 +54,4 @@ pub fn sheet(edit rng: Rng, size: TableSize, typed_cells: Size) -> Sheet {
   }
 
   made
-}
-
-// With this few cells typed, the search tends to need its arguments by cases.
-pub fn sparse_sheet(edit rng: Rng, size: TableSize) -> Sheet {
-  typed_cells = rng.below(size * size / 2 + 1)
-  sheet(edit rng, size, typed_cells)
 }

@@ -157,7 +157,7 @@ pub fn Findings.status(self) -> Status {
   claim (result == :contradictory) == (@contradiction is not none)
   claim (result == :complete) == (@is_full() and @can_be_finished())
   claim if @is_full() and not @can_be_finished() { result == :contradictory }
-  claim if result == :open { @can_be_finished() and @misses_nothing() }
+  claim if result is :open | :complete { @can_be_finished() and @misses_nothing() }
   claim if result == :open {
     every fact: Fact {
       if @empty_cells().has(fact.cell()) { not follows(@theory, @typed, fact) }

@@ -87,6 +87,17 @@ test "the search agrees with brute force on tables of four to six" (seed: u64, s
   }
 }
 
+// Any other status is proved to miss nothing, so this needs no brute force, and can try enough
+// sheets to meet the few hard ones.
+test "the search doesn't give up on a table of four to six" (seed: u64, size: Middling) {
+  set_time_limit(120s)
+  var rng = random.new(seed)
+  for _ in 0..30 {
+    sheet = drawn.sparse_sheet(edit rng, size)
+    expect Findings(sheet.theory, sheet.typed, deep_effort).status() != :unsettled
+  }
+}
+
 // Most contradictions in a drawn sheet are plain clashes, but many of these take cases to show.
 test "any other product in a forced cell is a contradiction" (seed: u64, size: Middling) {
   set_time_limit(120s)
