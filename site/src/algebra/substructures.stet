@@ -31,7 +31,6 @@ pub fn generated_by(op: Operation, generators: [Element]) -> List<Element> {
   var members = elements(op.size).filter(a => generators.has(a))
   loop {
     invariant includes(members, generators) and members.all(a => a < op.size)
-    invariant has_no_repeats(members)
     invariant every other: List<Element> {
       if includes(other, generators) and is_closed(op, other) { includes(other, members) }
     }

@@ -68,8 +68,9 @@ proof fn clash_is_impossible(theory: Theory, known: [Fact], one: Fact, other: Fa
   prove every op: Operation {
     if is_model(op, theory) { not (op.has(one) and op.has(other)) }
   } by {
-    // A Latin row has its product only once, so there's no room in it for the other fact.
     obeys_required(op, theory, :latin_rows)
+
+    // A Latin row has its product only once, so there's no room in it for the other fact.
     prove if op.has(one) and theory.requires(:latin_rows) {
       laws.is_once_in_row(op, one.row, one.product)
     }
