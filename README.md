@@ -6,7 +6,7 @@ It's written in Stet, whose pages are experimental, and has only been tried in C
 
     stet run --watch                  # serves it at http://127.0.0.1:8080
     stet prove --thorough             # proves the claims
-    stet test --thorough --scripts    # needs Node 22.15 or later, and Chromium
+    stet test --thorough --scripts    # needs Node 22.15 or later, Chromium and Python 3
     stet release                      # writes the site to site/dist
 
 ## Using it
@@ -26,21 +26,38 @@ Only the typed cells, the names and the laws are stored. After each change, a se
 
 ### Proved
 
-A *completion* is a finished table that has the typed products and obeys the ticked laws.
+A *completion* is a finished table that has the typed products and obeys the ticked laws. The proofs rest on the definitions in algebra/laws.stet. They're about calls that return, so they don't rule out an error or an endless search, and they stop before the page draws anything.
 
 - A deduced product is in every completion, so no deduction survives that has stopped following. Clearing a cell removes that typed product and no other (findings.stet, sheet.stet).
-- A contradiction is reported only if there's no completion. It comes with a valid argument about particular elements, and the typed cells that it blames are impossible together (findings.stet, logic/argument.stet).
-- A finished table is classed as a group exactly when it's associative and has an identity and all inverses, whichever laws are ticked. Any other kind that it's given has all its laws too (algebra/kinds.stet).
+- A contradiction is reported only if there's no completion. The cells that it blames are typed ones, and are impossible together (findings.stet, logic/argument.stet).
+- The status line says "This table can't be finished" exactly when a contradiction was found. It says "Complete", and there's a table to report on, exactly when every cell is filled and the ticked laws hold. That table is the only completion (findings.stet, headline.stet).
+- If an unfinished table has a forced cell or a contradiction that was missed, the status line says that the search gave up or is still looking. "It can be finished" is only said of a table that can be (headline.stet).
+- A finished table is classed as a group exactly when it's associative and has an identity and all inverses, whichever laws are ticked. That also holds for the words: the report's "It's a group" and "It isn't a group", and the status line's "Complete: Group" or "Complete: Abelian group" (algebra/kinds.stet, report/report.stet, headline.stet).
+- A table really is of the kind that it's given, and of no listed kind that's a special case of that one. So a monoid is never just a magma, nor an abelian group just a group (algebra/kinds.stet).
 - Each of the eight laws gets a counterexample exactly when it fails, and the elements in that counterexample do break it (algebra/checks.stet).
-- The report has the right identity, and for each element the right inverses and generated subset (report/report.stet).
-- A product is called possible only if some completion has it, and ruled out only if none does. If the status is that each empty cell can go more than one way, then none is forced (prospects.stet, findings.stet).
+- The report has the right identity and center, and for each element the right inverses, order and generated subset (report/report.stet).
+- A product is called possible only if some completion has it, and ruled out only if none does (prospects.stet).
+- **Finish it for me** keeps every typed cell, the names and the laws (finishing.stet).
+
+### Checked on every call
+
+These hold because the code checks the search's answer, and gives an error if it's wrong. The checks are proved, and the rules above about deductions, contradictions and finishing rest on them. That they never fail is only tested.
+
+- Each deduction, contradiction and ruled-out product comes with a valid argument about particular elements, and each table that the search finishes is a completion.
+- A full table gets either a report or a contradiction.
+- If a completion is known, **Finish it for me** leaves a complete table.
 
 ### Only tested
 
-- That the search finds the forced cells and the contradictions, and that its arguments pass the checker. It's compared with brute force on tables of three, and tried on known structures of up to twelve.
-- The list of all substructures, their generators and diagram, normal subgroups, the center, and the names of the 24 groups.
-- The wording of the explanations, which of the steps are listed for one cell, and the exports. GAP wasn't available, so its export hasn't been run there, and the SmallGroup numbers haven't been compared with it.
-- All that the page draws and does, including that it shows the findings for the current table and not an earlier one.
+*Drawn* tables are random ones, mostly made by shuffling a real structure (drawn.tests).
+
+- **That the search finds the forced cells and the contradictions.** It's compared with brute force on drawn tables of three to six, and has to settle thousands more of four to six without giving up. From seven to twelve, what it finds is only tested on known structures (findings.tests, examples.tests).
+- **The words of an explanation,** and which steps are listed for one cell. On drawn tables of every size, a test parses each sentence, down through nested cases, and checks it against the products shown before it. The report's objections are checked likewise. A few rare sentences only have fixed examples (wording.tests, proofreading.tests, report/report.tests).
+- **The exports.** All four are read back and compared with plain answers, on drawn tables and on the seven groups that aren't commutative, with their identity moved. That covers the list of substructures, their generators and the normal subgroups too (report/reading_back.tests). Two Python exports are also run in Python (test/python_export.py).
+- **Some names and the diagram:** the names of the 24 groups, which kind is given when neither of two is a special case of the other, and which substructures are joined.
+- **All that the page draws and does.** After each of a run of random edits to a table of three, its cells, its blame and whether it has a report are compared with brute force (editing.tests). Nested cases are unfolded and compared line by line (unfolding.tests). After every event in a page test, the findings have to be those of the current table (state/editor.stet).
+
+GAP wasn't available, so its export hasn't been run there, and the SmallGroup numbers haven't been compared with it.
 
 ## Where the brief was silent
 
@@ -48,20 +65,22 @@ A *completion* is a finished table that has the typed products and obeys the tic
 - **The identity law names its element,** which can be changed beside the tick. The report finds the identity for itself.
 - **Some laws imply others.** Inverses bring the identity law, and with associativity they bring Latin rows and columns. The page marks those as implied.
 - **During a contradiction,** only the deductions that lead to it are shown, and there's no report. Untick the broken law to get one.
+- **A table of several kinds** is called by the most specific. If there's more than one such, as for a semilattice with an identity, it's the one that comes first in the menu of laws.
 - **An element's order** is the size of the closed subset that it generates. That's the usual order in a group, and still makes sense elsewhere. An inverse has to work from both sides.
 - **A substructure** is a subset that's closed and isn't empty. In a monoid, it needn't have the identity.
 - **Removing the last element** clears the typed cells that mention it. A name has up to five characters.
 
 ## The code
 
-It's all in site/src, where each file's tests are beside it and the page tests are at the top.
+Apart from one script in test/, it's all in site/src, where each file's tests are beside it and the page tests are at the top.
 
 | | |
 |-|-|
 | algebra/ | Finished tables: the laws, their checks, kinds and substructures |
 | logic/ | Arguments, and the proved checker |
 | search/ | The search that writes the arguments |
-| findings.stet, prospects.stet | Where the search's answers are checked |
+| findings.stet, prospects.stet, finishing.stet | Where the search's answers are checked |
+| headline.stet, wording.stet | The words of the status line and the explanations |
 | report/ | The report, its diagram's layout and its exports |
 | state/, views/ | The page |
 

@@ -17,6 +17,10 @@ pub fn title(findings: Findings) -> Text {
 }
 
 pub fn detail(findings: Findings, names: Names, is_searching: Bool) -> Text {
+  claim if findings.contradiction is none and not findings.is_full() {
+    result == outlook(findings, is_searching)
+  }
+
   if findings.contradiction is some(refutation) {
     return "It leads to this: {wording.conflict(names, refutation)}."
   }
