@@ -1,4 +1,6 @@
-import ./algebra/operation { Cell, Fact }
+import json
+import random
+import ./algebra/operation { Cell, Fact, TableSize }
 import ./names { Names }
 
 fn pasted(text: Str) -> List<Fact> {
@@ -32,3 +34,56 @@ test "an indented JSON list is read by its brackets" {
 }
 
 test "a JSON name may be escaped" { expect pasted_in_four(`[["\u03c9"]]`) == [Fact(0, 0, 3)] }
+
+type Layout = spreadsheet | plain | commas | json | indented_json | python | wrapped_gap
+
+fn written(rows: List<List<Text>>, layout: Layout) -> Text {
+  match layout {
+    :spreadsheet => rows.map(row => row.join("\t") + "\r\n").join("")
+    :plain =>
+      rows.map(row => row.map(name => if name == "" { "." } else { name }).join("  ")).join("\n")
+    :commas => rows.map(row => row.join(",") + "\n").join("")
+    :json => json.encode(rows).replace("ω", `\u03c9`)
+    :indented_json => json.pretty(json.encode(rows), "\t")
+    :python =>
+      "[\n{rows.map(row => "  [{row.map(name => json.quote(name) + ",").join(" ")}],\n").join("")}]"
+    :wrapped_gap => "[ {rows.map(row => "[ {row.join(",\n ")}, ]").join(", ")} ]"
+  }
+}
+
+const odd_names: List<Text> = [
+  "1", "0", "-1", "(123)", "ω²", "a'", "#", "null", "-", "𝟙", "10", "x",
+]
+
+test "a drawn block goes back where it came from, however it's written" (
+  seed: u64,
+  size: TableSize,
+) {
+  var rng = random.new(seed)
+  labels = Names { all: odd_names[..size] }
+  is_whole = rng.chance(0.3)
+  selected = Cell { row: rng.below(size), column: rng.below(size) }
+  corner = if is_whole { Cell { row: 0, column: 0 } } else { selected }
+  height = if is_whole { size } else { rng.between(1, size - corner.row) }
+  width = if is_whole { size } else { rng.between(1, size - corner.column) }
+
+  var rows: List<List<Text>> = List.filled(height, List.filled(width, ""))
+  var facts = List<Fact>()
+  for down in 0..height {
+    for across in 0..width {
+      if rng.chance(0.4) { continue }
+      product = rng.below(size)
+      rows[down][across] = labels.of(product)
+      facts.push(Fact(corner.row + down, corner.column + across, product))
+    }
+  }
+
+  for layout in Layout.all {
+    text = written(rows, layout)
+    if facts.is_empty() {
+      expect read_block(text, labels, selected) fails Refusal.nothing
+    } else {
+      expect read_block(text, labels, selected) == facts
+    }
+  }
+}
