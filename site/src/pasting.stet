@@ -1,9 +1,10 @@
 // Reads a block of products that was copied from a spreadsheet, from text or from a nested list.
+import json
 import extra/data_table/clipboard_text
 import ./algebra/operation { Cell, Fact }
 import ./names { Names, words_in }
 
-pub type Refusal = nothing | too_large(rows: Int, columns: Int) | unknown_name(Text)
+pub type Refusal = nothing | too_large(rows: Int, columns: Int) | unknown_name(Text) | outside_list
 
 pub fn Refusal.message(self) -> Text {
   match self {
@@ -11,6 +12,7 @@ pub fn Refusal.message(self) -> Text {
     :too_large(rows, columns) =>
       "Nothing was pasted: a block of {rows} by {columns} doesn't fit here."
     :unknown_name(name) => "Nothing was pasted: no element is called “{name.first_bytes(20)}”."
+    :outside_list => "Nothing was pasted: some of it isn't inside a row's brackets."
   }
 }
 
@@ -18,7 +20,7 @@ pub fn Refusal.message(self) -> Text {
 // blank skips a cell.
 pub fn read_block(text: Str, names: Names, selected: Cell) -> List<Fact> fails Refusal {
   size = names.all.size
-  rows = rows_in(text)
+  rows = rows_in(text, size)
   width = rows.map(row => row.size).max() else 0
   corner = if rows.size == size and width == size { Cell { row: 0, column: 0 } } else { selected }
   if corner.row + rows.size > size or corner.column + width > size {
@@ -38,8 +40,55 @@ pub fn read_block(text: Str, names: Names, selected: Cell) -> List<Fact> fails R
   facts
 }
 
-fn rows_in(text: Str) -> List<List<Text>> {
-  if text.has('\t') and not text.has('[') { return clipboard_text.read(text) }
-  plain = text.replace("[", "").replace("]", "\n").replace("\"", "")
-  plain.lines().map(line => words_in(line)).filter(row => not row.is_empty())
+fn rows_in(text: Str, size: Int) -> List<List<Text>> fails Refusal {
+  if text.has('[') { return rows_in_list(text) }
+  if text.has('\t') { return clipboard_text.read(text) }
+
+  var lines = text.lines()
+  while lines.last() is some(last) and last.is_blank() { _ = lines.pop() }
+
+  // One column of a spreadsheet has no tabs, and each of its blank cells is a blank line.
+  is_column = lines.all(line => cells_in(line).size == 1)
+  var rows = lines.filter(line => is_column or not line.is_blank()).map(line => cells_in(line))
+
+  // A comma after a full row only ends it.
+  for edit row in rows {
+    if row.size == size + 1 and row[size].is_empty() { row.truncate(size) }
+  }
+
+  rows
+}
+
+fn rows_in_list(text: Str) -> List<List<Text>> fails Refusal {
+  var rows = List<List<Text>>()
+  for piece in text.split(']') {
+    (outside, inside) = piece.cut_last('[')
+    if not words_in(outside.replace("[", "")).is_empty() { fail Refusal.outside_list }
+    row = (inside else continue).trim()
+
+    // A row that has commas can run over several lines. Without them, it's a matrix.
+    if row.has(',') or row.is_empty() {
+      rows.push(cells_in(row.trim_suffix(",")))
+    } else {
+      rows += row.lines().filter(line => not line.is_blank()).map(line => cells_in(line))
+    }
+  }
+
+  rows
+}
+
+// Splits at commas and spaces. Where a comma has nothing beside it, that's a blank cell.
+fn cells_in(row: Str) -> List<Text> {
+  var cells = List<Text>()
+  for field in row.split(',') {
+    if field.is_blank() {
+      cells.push("")
+    } else if json.try_decode<Text>(field) is some(quoted) {
+      cells.push(quoted)
+    } else {
+      for word in field.words() { cells.push(word.replace("\"", "")) }
+    }
+  }
+
+  cells
 }

@@ -11,6 +11,13 @@ const whole: List<Fact> = [Fact(0, 0, 0), Fact(0, 1, 1), Fact(1, 0, 0), Fact(1, 
 
 expect pasted("a a'\r\na, a\r\n") == whole
 expect pasted("[\n\t[\"a\", \"a'\"],\n\t[\"a\", \"a\"]\n]") == whole
+
+expect pasted(each("\na a'\n\na a\n\n", "a, a',\na, a,", "[a a'\n a a]", "[a, a'],\n[a, a]"))
+  == whole
+
+expect pasted("a\n\n") == [Fact(1, 0, 0)]
+expect pasted(`"" "a"`) == [Fact(1, 1, 0)]
+expect pasted("a, a'], [a, a]") fails Refusal.outside_list
 expect pasted("\ta'\n") == [Fact(1, 1, 1)]
 expect pasted(". a") == [Fact(1, 1, 0)]
 expect pasted("a\na") fails Refusal.too_large(2, 1)
