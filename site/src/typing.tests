@@ -102,3 +102,10 @@ test "half a name is kept when the table loses the focus, and dropped by Undo" {
   tab.press("right")
   expect rows(tab)[0] == ". . . . . ."
 }
+
+test "Alt+D, which goes to the address bar, doesn't type a d" {
+  tab = open_empty(5, [])
+  type_at(tab, 0, 0, "a")
+  tab.press("alt+d")
+  expect rows(tab)[0] == "a* . . . ."
+}
