@@ -1,6 +1,8 @@
 import test_tabs { css, open_tab, wait }
 import ./examples { Example }
+import ./logic/theory { Theory }
 import ./page_helpers { cell, open_empty, open_sheet, rows, type_at }
+import ./sheet { Sheet }
 
 with test_tabs
 
@@ -108,4 +110,27 @@ test "Alt+D, which goes to the address bar, doesn't type a d" {
   type_at(tab, 0, 0, "a")
   tab.press("alt+d")
   expect rows(tab)[0] == "a* . . . ."
+}
+
+test "no shortcut types in a cell, clears it or leaves it" {
+  var sheet = Sheet(Theory { size: 4, ticked: [] })
+  sheet.rename(["e", "F", "1", "x"])
+  tab = open_sheet(sheet)
+  type_at(tab, 0, 0, "x")
+  held = each("ctrl", "meta", "alt", "alt+shift", "meta+alt")
+  for key in ["e", "F", "1", "space", "enter", "backspace", "delete"] {
+    tab.press("{held}+{key}")
+    expect tab.texts(css(".is-typed[aria-selected=true]")) == ["x"]
+  }
+}
+
+test "AltGr and a Mac's Option key still type their symbols" {
+  var sheet = Sheet(Theory { size: 2, ticked: [] })
+  sheet.rename(["π", "#"])
+  tab = open_sheet(sheet)
+  held = each("ctrl+alt", "alt")
+  for name in sheet.labels {
+    tab.press_in(css("#grid"), "{held}+{name}")
+    expect tab.texts(css(".is-typed")) == [name]
+  }
 }
