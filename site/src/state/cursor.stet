@@ -92,8 +92,7 @@ pub fn keep_draft() {
 
 // Returns whether the key meant anything.
 pub fn press(key: KeyEvent) -> Bool {
-  // Windows reports AltGr, which types characters such as ², as Control and Alt together.
-  is_command = key.meta or (key.ctrl and not key.alt)
+  is_command = is_shortcut(key)
   if not key.alt and cells.move_for(key.key, is_command, false) is some(move) {
     step(move)
     return true
@@ -110,6 +109,17 @@ pub fn press(key: KeyEvent) -> Bool {
   }
 
   true
+}
+
+fn is_shortcut(key: KeyEvent) -> Bool {
+  if key.meta { return true }
+
+  // Windows reports AltGr, which types characters such as ², as Control and Alt together.
+  if key.ctrl { return not key.alt }
+
+  // On a Mac, Alt types symbols such as π. With any other key, it's the browser's.
+  is_symbol = key.key.char_count() == 1 and key.key[0] is not 'a'..='z' | 'A'..='Z' | '0'..='9' | ' '
+  key.alt and not is_symbol
 }
 
 fn extend_draft(character: Str) {
