@@ -85,3 +85,10 @@ test "Undo can't erase another tab's work" {
   wait(1s)
   expect tab.is_disabled("Undo")
 }
+
+test "renaming refuses names that can't be seen, or told apart" {
+  tab = open_empty(2, [])
+  tab.click("Rename")
+  tab.type(names_field, each("\u{e9} e\u{301}", "a \u{fe0f}"))
+  expect tab.is_disabled("Save names")
+}
