@@ -68,7 +68,8 @@ GAP wasn't available, so its export hasn't been run there, and the SmallGroup nu
 - **A table of several kinds** is called by the most specific. If there's more than one such, as for a semilattice with an identity, it's the one that comes first in the menu of laws.
 - **An element's order** is the size of the closed subset that it generates. That's the usual order in a group, and still makes sense elsewhere. An inverse has to work from both sides.
 - **A substructure** is a subset that's closed and isn't empty. In a monoid, it needn't have the identity.
-- **Removing the last element** clears the typed cells that mention it. A name has up to five characters.
+- **Removing the last element** clears the typed cells that mention it. If it was the identity, the first element becomes that.
+- **A name** has up to five characters, and has to show. Two names can't differ only by invisible characters, or by how an accent is encoded. Letters that look alike in different alphabets are allowed.
 
 ## The code
 

@@ -13,6 +13,29 @@ const reserved = `,·=?."\{}[]|`
 pub type Problem = too_long(Text) | reserved_character(Text) | repeated(Text)
 
 pub fn problem_with(names: [Text]) -> Problem? {
+  if problem_with_spelling(names) is some(problem) { return problem }
+  looks = names.map(name => look_of(name))
+  for at, look in looks {
+    // A name that began with an accent would put it on whatever came before.
+    first = look.chars.list().first() else return :reserved_character(names[at])
+    if unicode.mark_category(first) is not none { return :reserved_character(names[at]) }
+    if looks[..at].has(look) { return :repeated(names[at]) }
+  }
+
+  none
+}
+
+// What shows of a name. U+2800 is Braille's blank.
+pub fn look_of(name: Str) -> Text {
+  var shown = ""
+  for c in name.chars {
+    if not unicode.is_default_ignorable(c) and c != '\u{2800}' { shown.push_char(c) }
+  }
+
+  unicode.nfc(shown)
+}
+
+pub fn problem_with_spelling(names: [Text]) -> Problem? {
   for at, name in names {
     if not 1 <= name.char_count() <= max_length { return :too_long(name) }
     for c in name.chars {

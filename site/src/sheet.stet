@@ -24,10 +24,11 @@ pub fn Sheet.new(take theory: Theory) -> Sheet {
   Sheet { labels: names.usual[..theory.size], theory }
 }
 
-// Reads a saved sheet, which may have been damaged or edited by hand.
+// Reads a saved sheet, which may have been damaged or edited by hand. Names that only look alike
+// are no reason to discard it.
 pub fn read(text: Str) -> Sheet? {
   sheet = try json.try_decode<Sheet>(text)
-  if names.problem_with(sheet.labels) is none { sheet } else { none }
+  if names.problem_with_spelling(sheet.labels) is none { sheet } else { none }
 }
 
 pub fn Sheet.typed_at(self, cell: Cell) -> Fact? { @typed.first_where(fact => fact.cell() == cell) }
@@ -84,7 +85,7 @@ pub fn Sheet.set_identity(edit self, identity: Element) {
 }
 
 pub fn Sheet.rename(edit self, labels: [Text]) {
-  require labels.size == @theory.size
+  require labels.size == @theory.size and names.problem_with(labels) is none
 
   @labels = labels
 }
@@ -95,7 +96,7 @@ pub fn Sheet.resize(edit self, size: TableSize) {
     @typed.has(fact) == (old @typed.has(fact) and fact.fits(size))
   }
 
-  spare = names.usual.filter(name => not @labels.has(name))
+  spare = names.usual.filter(name => not @labels.any(label => names.look_of(label) == name))
   identity = if @theory.identity < size { @theory.identity } else { 0 }
   @labels = (@labels + spare)[..size]
   @theory = Theory { ..@theory, size, identity }
