@@ -78,3 +78,11 @@ test "picked generators don't carry over to a smaller table" {
   tab.click("Rock, paper, scissors")
   expect tab.texts(css(".generated")) == ["Pick some elements to see what they generate."]
 }
+
+test "an element called none isn't given as an identity or an inverse that's missing" {
+  var sheet = Example.game.sheet()
+  sheet.rename(["none", "some", "all"])
+  tab = open_sheet(sheet)
+  expect tab.texts(css(".summary dd"))[0] == "no identity"
+  expect column(tab, 2) == ["no inverse", "no inverse", "no inverse"]
+}
