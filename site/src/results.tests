@@ -1,6 +1,9 @@
 import test_tabs { BrowserTab, css, open_tab, role }
 import ./examples { Example }
+import ./names
 import ./page_helpers { open_empty, open_sheet, type_at }
+import ./report/report { Report }
+import ./samples { table_of }
 
 with test_tabs
 
@@ -85,4 +88,20 @@ test "an element called none isn't given as an identity or an inverse that's mis
   tab = open_sheet(sheet)
   expect tab.texts(css(".summary dd"))[0] == "no identity"
   expect column(tab, 2) == ["no inverse", "no inverse", "no inverse"]
+}
+
+fn could_be_names(text: Str) -> Bool { names.problem_with(names.words_in(text)) is none }
+
+test "whatever the names are, only an identity or an inverse that exists reads as one" {
+  example = each(Example.game, :divisors, :almost_group)
+  (tab, right) = (open_sheet(example.sheet()), Report(table_of(example)))
+  tab.click("Copy code")
+  copied = (tab.copied() else "").lines()
+    .filter_map(line => line.strip_prefix("Identity: ").map(it => Text(it)))
+  for identity in [tab.texts(css(".summary dd"))[0], copied[0]] {
+    expect could_be_names(identity) == (right.identity is not none)
+  }
+
+  expect column(tab, 2).map(it => could_be_names(it))
+    == right.profiles.map(it => not it.inverses.is_empty())
 }
