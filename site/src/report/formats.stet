@@ -35,7 +35,7 @@ fn as_text(report: Report, names: Names) -> Text {
   lines += table_lines(report.op, names)
   lines += [
     "",
-    "Identity: {if report.identity is some(e) { names.of(e) } else { "none" }}",
+    "Identity: {report.identity_in_words(names)}",
     "Generated by: {names.list(report.generators())}",
     "Center: {names.set(report.center)}",
     "",

@@ -93,6 +93,11 @@ pub fn Report.verdict(self, names: Names) -> Text {
   "It's a group: {triples}, the identity and {inverses} were all checked."
 }
 
+// It doesn't say "none", since that can be an element's name.
+pub fn Report.identity_in_words(self, names: Names) -> Text {
+  if @identity is some(e) { names.of(e) } else { "no identity" }
+}
+
 pub fn Report.small_group_id(self) -> Text? {
   claim (result is not none) == laws.is_group(@op)
 

@@ -35,12 +35,7 @@ pub view Results(op: Operation) {
 
 view Summary(report: Report) {
   <dl class="summary">
-    <div>
-      <dt>"Identity"</dt>
-      <dd>
-        if report.identity is some(e) { {editor.labels.of(e)} } else { "none" }
-      </dd>
-    </div>
+    <div><dt>"Identity"</dt><dd>{report.identity_in_words(editor.labels)}</dd></div>
     <div><dt>"Generated by"</dt><dd>{editor.labels.list(report.generators())}</dd></div>
     <div><dt>"Center"</dt><dd>{editor.labels.set(report.center)}</dd></div>
     if report.small_group_id() is some(id) { <div><dt>"In GAP"</dt><dd>{id}</dd></div> }
@@ -53,7 +48,7 @@ pub ElementRow is fields.Fields
 view Elements(report: Report) {
   live rows = report.profiles.map(it => ElementRow {
     name: editor.labels.of(it.element),
-    inverse: if it.inverses.is_empty() { "none" } else { editor.labels.list(it.inverses) },
+    inverse: if it.inverses.is_empty() { "no inverse" } else { editor.labels.list(it.inverses) },
     order: it.order(),
     generates: editor.labels.set(it.generates),
   })
