@@ -14,3 +14,20 @@ test "picking an example in another tab doesn't wipe out the table" {
   tab.reload()
   expect rows(tab) == ["a* .", ". ."]
 }
+
+// The controls are read off the page, so this covers any that are added.
+test "apart from Clear table, no worded button or menu item loses a typed cell or a name" {
+  set_time_limit(120s)
+  tab = open_empty(2, [])
+  type_at(tab, 0, 0, "a")
+  buttons = tab.texts(css("button:not([aria-label], [role^=menuitem])"))
+  expect buttons.has("Examples")
+  tab.click(each(buttons.filter(label => label != "Clear table")))
+  items = tab.texts(css("[role^=menuitem]"))
+  if not items.is_empty() {
+    tab.click(css("[role^=menuitem]:nth-child({each(1..=items.size)})"))
+  }
+
+  tab.reload()
+  expect rows(tab)[0].starts_with("a*") and tab.texts(css("#grid thead th")) == ["·", "e", "a"]
+}
