@@ -1,3 +1,4 @@
+import widgets/dialog
 import widgets/toasts
 import widgets/tooltips
 import ./state/cursor
@@ -35,6 +36,7 @@ view Page() {
         <section class="report card" aria-label="Report"><Results op={op}/></section>
       }
     </main>
+    <dialog.ConfirmDialog/>
     <toasts.ToastList/>
     <tooltips.Tooltips/>
   </div>

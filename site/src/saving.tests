@@ -15,6 +15,22 @@ test "picking an example in another tab doesn't wipe out the table" {
   expect rows(tab) == ["a* .", ". ."]
 }
 
+test "an example asks first, unless it replaces one that hasn't been changed" {
+  tab = open_tab("/")
+  tab.click("Examples")
+  tab.click("Rock, paper, scissors")
+  expect rows(tab)[0] == "R P* R" and tab.is_focused(css("#grid"))
+  type_at(tab, 0, 0, "R")
+  tab.click("Examples")
+  tab.click("Rock, paper, scissors")
+  tab.click("Cancel")
+  expect rows(tab)[0] == "R* P* R"
+  tab.click("Examples")
+  tab.click("Rock, paper, scissors")
+  tab.click("Replace it")
+  expect rows(tab)[0] == "R P* R" and tab.is_focused(css("#grid"))
+}
+
 // The controls are read off the page, so this covers any that are added.
 test "apart from Clear table, no worded button or menu item loses a typed cell or a name" {
   set_time_limit(120s)

@@ -67,6 +67,7 @@ test "opening an example or clearing the table can be undone" {
   type_at(tab, 0, 0, "aa")
   tab.click("Examples")
   tab.click("Rock, paper, scissors")
+  tab.click("Replace it")
   expect rows(tab) == ["R P* R", "P P S*", "R* S S"]
   tab.click("Clear table")
   expect rows(tab) == ["R . .", ". P .", ". . S"]

@@ -1,5 +1,6 @@
 // The buttons that act on the whole sheet, and their shortcuts.
 import icons { Icon }
+import widgets/dialog
 import widgets/menus
 import widgets/shortcuts { Command }
 import ../examples { Example }
@@ -61,9 +62,22 @@ fn clear_table() {
   Window.focus(cursor.grid_id)
 }
 
-// The last deduction is selected, since it tends to have the most to explain.
-fn open(example: Example) {
+action open(example: Example) {
+  skip if running
+
+  if not Example.all.any(it => it.sheet() == editor.current) {
+    is_agreed = await dialog.confirm(
+      "Replace your table with this example?",
+      detail: "Only one table is saved. Undo can bring yours back until this tab is closed or reloaded.",
+      accept: "Replace it",
+      is_destructive: true,
+    )
+    if not is_agreed { return }
+  }
+
   editor.change(sheet => sheet = example.sheet())
+
+  // The last deduction is selected, since it tends to have the most to explain.
   if editor.found.steps.last() is some(step) { cursor.go_to(step.fact.cell()) }
   Window.focus(cursor.grid_id)
 }
