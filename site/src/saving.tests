@@ -1,6 +1,8 @@
 // Ways that a person's table could be lost.
 import test_tabs { css, open_tab }
+import ./algebra/operation { Fact }
 import ./page_helpers { open_empty, rows, type_at }
+import ./sheet
 
 with test_tabs
 
@@ -46,4 +48,11 @@ test "apart from Clear table, no worded button or menu item loses a typed cell o
 
   tab.reload()
   expect rows(tab)[0].starts_with("a*") and tab.texts(css("#grid thead th")) == ["·", "e", "a"]
+}
+
+// A page test can't kill the browser, but `:unsent` is the one area that outlasts that.
+test "the table is saved where a crash can't take it back" {
+  tab = open_empty(2, [])
+  type_at(tab, 0, 0, "a")
+  expect sheet.read(tab.stored(:unsent, "sheet") else "")?.typed == some([Fact(0, 0, 1)])
 }
