@@ -118,7 +118,8 @@ fn is_shortcut(key: KeyEvent) -> Bool {
   if key.ctrl { return not key.alt }
 
   // On a Mac, Alt types symbols such as π. With any other key, it's the browser's.
-  is_symbol = key.key.char_count() == 1 and key.key[0] is not 'a'..='z' | 'A'..='Z' | '0'..='9' | ' '
+  is_symbol =
+    key.key.char_count() == 1 and key.key[0] is not 'a'..='z' | 'A'..='Z' | '0'..='9' | ' '
   key.alt and not is_symbol
 }
 
