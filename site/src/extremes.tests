@@ -30,8 +30,12 @@ test "a search that gives up says so, and claims nothing" {
 }
 
 test "a damaged save opens the first example" {
-  tab = open_empty(2, [])
-  tab.store(:local, "sheet", `{"labels":[],"theory":{"size":13,"ticked":[]}}`)
+  tab = open_tab("/")
+  tab.store(
+    each(test_tabs.TabStorageArea.local, :unsent),
+    "sheet",
+    `{"labels":[],"theory":{"size":13,"ticked":[]}}`,
+  )
   tab.reload()
   expect tab.is_visible("4 typed, 20 forced, 12 empty")
 }

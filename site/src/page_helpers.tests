@@ -6,6 +6,8 @@ import ./algebra/operation { TableSize }
 import ./logic/theory { Theory }
 import ./sheet { Sheet }
 
+// It uses the area of earlier releases, since a test can't write to the other before the page
+// opens.
 pub fn open_sheet(sheet: Sheet) -> BrowserTab {
   tab = open_blank_tab()
   tab.store(:local, "sheet", json.encode(sheet))

@@ -1,5 +1,5 @@
 // Ways that a person's table could be lost.
-import test_tabs { css, open_tab }
+import test_tabs { css, open_blank_tab, open_tab }
 import ./algebra/operation { Fact }
 import ./page_helpers { open_empty, rows, type_at }
 import ./sheet
@@ -55,4 +55,13 @@ test "the table is saved where a crash can't take it back" {
   tab = open_empty(2, [])
   type_at(tab, 0, 0, "a")
   expect sheet.read(tab.stored(:unsent, "sheet") else "")?.typed == some([Fact(0, 0, 1)])
+}
+
+test "a table that an earlier release saved opens, and its edits are kept" {
+  tab = open_blank_tab()
+  tab.store(:local, "sheet", `{"labels":["0","1"],"theory":{"size":2,"ticked":["idempotent"]}}`)
+  tab.visit("/")
+  type_at(tab, 0, 1, "1")
+  tab.reload()
+  expect rows(tab) == ["0 1*", ". 1"]
 }

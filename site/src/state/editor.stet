@@ -15,10 +15,14 @@ pub const deep_effort = 400_000
 var history = undo.History<Sheet>.new()
 var deep: Findings? = none
 
+// Earlier releases saved in this area, which a crash can set back by a minute. It's only read.
+live saved_earlier = storage.slot("sheet", Example.triangle.sheet(), from_text: sheet.read)
+
 live saved = storage.slot(
   "sheet",
-  Example.triangle.sheet(),
+  @saved_earlier.value,
   from_text: sheet.read,
+  area: :unsent,
   on.outside_change: @history.clear(),
 )
 
