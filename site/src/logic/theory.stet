@@ -19,11 +19,13 @@ pub fn Theory.requires(self, law: Law) -> Bool {
   is_implied or @ticked.has(law)
 }
 
-// A model is a finished table that obeys the ticked laws.
+// A model is a finished table that obeys the ticked laws. This is kept apart from `requires`, which
+// it checks.
 pub spec fn is_model(op: Operation, theory: Theory) -> Bool {
+  names_identity = theory.ticked.has(:identity) or theory.ticked.has(:inverses)
   op.size == theory.size
     and (every law in theory.ticked { laws.obeys(op, law) })
-    and (not theory.requires(:identity) or laws.is_identity(op, theory.identity))
+    and (not names_identity or laws.is_identity(op, theory.identity))
 }
 
 pub spec fn has_all(op: Operation, facts: [Fact]) -> Bool {
