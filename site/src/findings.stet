@@ -16,6 +16,9 @@ pub type Findings {
 }
   // Every deduced product is in every finished table that has the typed ones and obeys the laws.
   claim every step in @steps { follows(@theory, @typed, step.fact) }
+  // That says nothing if there's no such table. Even then, the reasoning uses only what's typed
+  // now.
+  claim check_steps(@theory, @typed, @steps)
   // A contradiction is only reported if there's really no way to finish the table.
   claim if @contradiction is not none { is_impossible(@theory, @typed) }
   // It names typed products, and has a valid argument from just those to a clash.
@@ -106,7 +109,8 @@ pub fn Findings.step_at(self, cell: Cell) -> read Step? {
 
 pub fn Findings.blames(self, cell: Cell) -> Bool {
   claim if result {
-    any fact in @typed { fact.cell() == cell }
+    @contradiction is some(refutation)
+      and any fact in @typed { fact.cell() == cell and refutation.premises.has(fact) }
   }
 
   @contradiction is some(refutation) and refutation.premises.any(fact => fact.cell() == cell)

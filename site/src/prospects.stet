@@ -8,10 +8,13 @@ import ./search/cases { Outcome, Search, any_depth }
 pub type Prospect = possible | ruled_out(Refutation) | unsettled
 
 // A product is only called possible if some finished table has it, and ruled out if none does.
+// The argument against it is valid, and starts from it and the filled cells.
 pub spec fn is_right(findings: Findings, fact: Fact, prospect: Prospect) -> Bool {
   match prospect {
     :possible => not is_impossible(findings.theory, findings.typed + [fact])
-    :ruled_out(_) => is_impossible(findings.theory, findings.typed + [fact])
+    :ruled_out(why) => is_impossible(findings.theory, findings.typed + [fact])
+      and check_refutation(findings.theory, why)
+      and every premise in why.premises { premise == fact or findings.known().has(premise) }
     :unsettled => true
   }
 }
