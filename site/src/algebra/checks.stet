@@ -24,7 +24,7 @@ pub spec fn breaks(op: Operation, law: Law, found: Counterexample) -> Bool {
       and op.times(op.times(a, b), c) != op.times(a, op.times(b, c))
     :no_identity(changed) => (law == :identity or law == :inverses)
       and changed.size == n
-      and every e in 0..n { changes(op, e, changed[e]) }
+      and every e, a in changed { a < n and (op.times(e, a) != a or op.times(a, e) != a) }
     :no_inverse(a, e) =>
       law == :inverses and a < n and laws.is_identity(op, e) and not laws.has_inverse(op, a, e)
     :not_commutative(a, b) =>
