@@ -47,6 +47,13 @@ pub fn Sheet.enter(edit self, fact: Fact) {
 }
 
 pub fn Sheet.enter_all(edit self, facts: [Fact]) {
+  // Each product goes in, unless another of them is for the same cell, and nothing else does.
+  claim every fact in facts {
+    @typed.has(fact) or any other in facts { other.cell() == fact.cell() and other != fact }
+  }
+
+  claim every fact in @typed { facts.has(fact) or (old @typed).has(fact) }
+
   // A typed product only goes if another is put in its cell.
   claim every kept in old @typed {
     @typed.has(kept) or any fact in facts { fact.cell() == kept.cell() and fact != kept }
@@ -62,7 +69,7 @@ pub fn Sheet.clear(edit self, cell: Cell) {
     @typed.has(fact) == (old @typed.has(fact) and fact.cell() != cell)
   }
 
-  claim @theory == old @theory
+  claim @theory == old @theory and @labels == old @labels
 
   @typed.retain(fact => fact.cell() != cell)
 }
@@ -70,22 +77,34 @@ pub fn Sheet.clear(edit self, cell: Cell) {
 pub fn Sheet.clear_all(edit self) { @typed.clear() }
 
 pub fn Sheet.set_laws(edit self, ticked: [Law]) {
+  claim every law: Law { @theory.ticked.has(law) == ticked.has(law) }
+  claim @typed == old @typed and @labels == old @labels and @theory.identity == old @theory.identity
+
   @theory.ticked = Law.all.filter(law => ticked.has(law))
 }
 
 pub fn Sheet.tick(edit self, law: Law, is_ticked: Bool) {
+  claim every it: Law {
+    @theory.ticked.has(it) == if it == law { is_ticked } else { old @theory.ticked.has(it) }
+  }
+
+  claim @typed == old @typed and @labels == old @labels and @theory.identity == old @theory.identity
+
   others = @theory.ticked.filter(other => other != law)
   @set_laws(if is_ticked { others + [law] } else { others })
 }
 
 pub fn Sheet.set_identity(edit self, identity: Element) {
   require identity < @theory.size
+  claim @theory.identity == identity
+  claim @typed == old @typed and @labels == old @labels and @theory.ticked == old @theory.ticked
 
   @theory.identity = identity
 }
 
 pub fn Sheet.rename(edit self, labels: [Text]) {
   require labels.size == @theory.size and names.problem_with(labels) is none
+  claim @labels == labels and @typed == old @typed and @theory == old @theory
 
   @labels = labels
 }
@@ -95,6 +114,8 @@ pub fn Sheet.resize(edit self, size: TableSize) {
   claim every fact: Fact {
     @typed.has(fact) == (old @typed.has(fact) and fact.fits(size))
   }
+
+  claim @theory.size == size and @theory.ticked == old @theory.ticked
 
   spare = names.usual.filter(name => not @labels.any(label => names.look_of(label) == name))
   identity = if @theory.identity < size { @theory.identity } else { 0 }
