@@ -9,11 +9,19 @@ It's written in Stet, whose pages are experimental, and has only been tried in C
     stet test --thorough --scripts    # needs Node 22.15 or later, Chromium and Python 3
     stet release                      # writes the site to site/dist
 
+## Questions for the owner
+
+- **Is it enough that the search says when it gives up?** It does so on a monoid of twelve with just i·a = k, k·c = c and m·f = e, after about a second. The alternative is a button that searches for longer.
+- **Should names in Hebrew or Arabic be refused?** They're allowed, but the browser draws a product of two of them from right to left, so x·y can look like y·x. The grid and the exports' numbers aren't affected. The alternative is to wrap every name in direction marks, which would be copied with it.
+- **Should a pasted list be able to hold positions?** It's read as names. So if the names are 1 and 0, in that order, the JSON export's table pastes back as a different one.
+- **Is one saved table enough?** All tabs share it, and Undo lasts only until a reload or another tab's edit. A save that can't be read gives way to a default without a word, though its text is kept in the browser.
+
 ## Using it
 
-- Select a cell, and type an element's name or press it on the keypad. Row x, column y holds x·y. Delete clears the cell, Space goes to the next one, and Enter to the next empty one. Ctrl+Z undoes any change to the table.
+- Select a cell, and type an element's name or press it on the keypad. Row x, column y holds x·y. Delete clears the cell, Space goes to the next one, and Enter to the next empty one. A name that begins another, as 1 begins 10, goes in when you leave the cell. Ctrl+Z undoes any change to the table.
 - Select a forced cell to see why it's forced, or an empty one to see what can go there.
 - **Finish it for me** picks one of the ways to finish the table, and types enough cells to force it.
+- **Examples** replaces the table, and asks first if you've changed it.
 - To check a table that you already have, set the size and the names, and paste its rows without their headings. They can come from a spreadsheet, plain text or a JSON list, and hold names, never positions. A dot or a blank skips a cell.
 
 ## The rules that it keeps
@@ -26,9 +34,10 @@ Only the typed cells, the names and the laws are stored. After each change, a se
 
 ### Proved
 
-A *completion* is a finished table that has the typed products and obeys the ticked laws. The proofs rest on the definitions in algebra/laws.stet. They're about calls that return, so they don't rule out an error or an endless search, and they stop before the page draws anything.
+A *completion* is a finished table that has the typed products and obeys the ticked laws. The proofs rest on the definitions in algebra/operation.stet, algebra/laws.stet and logic/theory.stet. They're about calls that return, so they don't rule out an error or an endless search, and they stop before the page draws anything.
 
-- A deduced product is in every completion, so no deduction survives that has stopped following. Clearing a cell removes that typed product and no other (findings.stet, sheet.stet).
+- A deduced product is in every completion. Even during a contradiction, its reasoning has passed the checker, starting from the typed cells alone (findings.stet). That the page asks again after each edit is only tested.
+- Clearing a cell removes that typed product and no other. Changing the laws, the identity or the names removes none (sheet.stet).
 - A contradiction is reported only if there's no completion. The cells that it blames are typed ones, and are impossible together (findings.stet, logic/argument.stet).
 - The status line says "This table can't be finished" exactly when a contradiction was found. It says "Complete", and there's a table to report on, exactly when every cell is filled and the ticked laws hold. That table is the only completion (findings.stet, headline.stet).
 - If an unfinished table has a forced cell or a contradiction that was missed, the status line says that the search gave up or is still looking. "It can be finished" is only said of a table that can be (headline.stet).
@@ -54,8 +63,9 @@ These hold because the code checks the search's answer, and gives an error if it
 - **That the search finds the forced cells and the contradictions.** It's compared with brute force on drawn tables of three to six, and has to settle thousands more of four to six without giving up. From seven to twelve, what it finds is only tested on known structures (findings.tests, examples.tests).
 - **The words of an explanation,** and which steps are listed for one cell. On drawn tables of every size, a test parses each sentence, down through nested cases, and checks it against the products shown before it. The report's objections are checked likewise. A few rare sentences only have fixed examples (wording.tests, proofreading.tests, report/report.tests).
 - **The exports.** All four are read back and compared with plain answers, on drawn tables and on the seven groups that aren't commutative, with their identity moved. That covers the list of substructures, their generators and the normal subgroups too (report/reading_back.tests). Two Python exports are also run in Python (test/python_export.py).
+- **Reading a paste, and the rule for names.** Drawn blocks with blanks are written in seven layouts and read back (pasting.tests, names.tests).
 - **Some names and the diagram:** the names of the 24 groups, which kind is given when neither of two is a special case of the other, and which substructures are joined.
-- **All that the page draws and does.** After each of a run of random edits to a table of three, its cells, its blame and whether it has a report are compared with brute force (editing.tests). Nested cases are unfolded and compared line by line (unfolding.tests). After every event in a page test, the findings have to be those of the current table (state/editor.stet).
+- **All that the page draws and does.** After each of a run of random edits to a table of three, its cells, its blame and whether it has a report are compared with brute force (editing.tests). Nested cases are unfolded and compared line by line (unfolding.tests). After every event in a page test, the findings have to be those of the current table (state/editor.stet). Saving is tested across reloads and tabs (saving.tests), and a killed browser was only tried by hand.
 
 GAP wasn't available, so its export hasn't been run there, and the SmallGroup numbers haven't been compared with it.
 
