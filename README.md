@@ -9,18 +9,12 @@ It's written in Stet, whose pages are experimental, and has only been tried in C
     stet test --thorough --scripts    # needs Node 22.15 or later, Chromium and Python 3
     stet release                      # writes the site to site/dist
 
-## Questions for the owner
-
-- **Is it enough that the search says when it gives up?** It does so on a monoid of twelve with just i·a = k, k·c = c and m·f = e, after about a second. The alternative is a button that searches for longer.
-- **Should names in Hebrew or Arabic be refused?** They're allowed, but the browser draws a product of two of them from right to left, so x·y can look like y·x. The grid and the exports' numbers aren't affected. The alternative is to wrap every name in direction marks, which would be copied with it.
-- **Should a pasted list be able to hold positions?** It's read as names. So if the names are 1 and 0, in that order, the JSON export's table pastes back as a different one.
-- **Is one saved table enough?** All tabs share it, and Undo lasts only until a reload or another tab's edit. A save that can't be read gives way to a default without a word, though its text is kept in the browser.
-
 ## Using it
 
 - Select a cell, and type an element's name or press it on the keypad. Row x, column y holds x·y. Delete clears the cell, Space goes to the next one, and Enter to the next empty one. A name that begins another, as 1 begins 10, goes in when you leave the cell. Ctrl+Z undoes any change to the table.
 - Select a forced cell to see why it's forced, or an empty one to see what can go there.
 - **Finish it for me** picks one of the ways to finish the table, and types enough cells to force it.
+- **List the ways** lists the different ways to finish the table, up to 200. Beside the list, mark any laws that must fail. **Use this one** finishes the table as that entry, and **Copy the list** gives JSON with `complete`, `must_fail` and each entry's report in `structures`.
 - **Examples** replaces the table, and asks first if you've changed it.
 - To check a table that you already have, set the size and the names, and paste its rows without their headings. They can come from a spreadsheet, plain text or a JSON list, and hold names, never positions. A dot or a blank skips a cell.
 
@@ -29,6 +23,9 @@ It's written in Stet, whose pages are experimental, and has only been tried in C
 1. Every reported contradiction names specific elements that demonstrate it.
 2. Clearing a typed cell removes all deductions that no longer follow.
 3. A table is called a group only after every triple, the identity and all inverses have been checked.
+4. Every listed way has the typed products, obeys the ticked laws and breaks each marked one.
+5. No two listed ways are the same up to renaming, even by one that moves typed cells or the identity.
+6. When the page says that these are all the ways, or that there are none, no way is missing.
 
 Only the typed cells, the names and the laws are stored. After each change, a search works everything else out afresh, and writes down an argument for each thing that it finds. The search isn't proved. Its arguments are checked on every call, by a checker that is, and one that failed would give an error in place of a wrong table.
 
@@ -67,7 +64,13 @@ These hold because the code checks the search's answer, and gives an error if it
 - **Some names and the diagram:** the names of the 24 groups, which kind is given when neither of two is a special case of the other, and which substructures are joined.
 - **All that the page draws and does.** After each of a run of random edits to a table of three, its cells, its blame and whether it has a report are compared with brute force (editing.tests). Nested cases are unfolded and compared line by line (unfolding.tests). After every event in a page test, the findings have to be those of the current table (state/editor.stet). Saving is tested across reloads and tabs (saving.tests), and a killed browser was only tried by hand.
 
-GAP wasn't available, so its export hasn't been run there, and the SmallGroup numbers haven't been compared with it.
+## Limits
+
+- **A search can give up, and says so when it does.** The one for forced cells does on a monoid of twelve with just i·a = k, k·c = c and m·f = e, after about a second. The one for the list ends within thirty seconds. Neither can be asked to go on for longer.
+- **Names in Hebrew or Arabic are allowed,** but the browser draws a product of two of them from right to left, so x·y can look like y·x. The grid and the exports' numbers aren't affected.
+- **A paste holds names, never positions.** So if the names are 1 and 0, in that order, the JSON export's table pastes back as a different one.
+- **One table is saved.** All tabs share it, and Undo lasts only until a reload or another tab's edit. A save that can't be read gives way to a default without a word, though its text is kept in the browser.
+- **The GAP export has never been run.** GAP wasn't available, so the SmallGroup numbers haven't been compared with it either.
 
 ## Where the brief was silent
 
@@ -79,6 +82,8 @@ GAP wasn't available, so its export hasn't been run there, and the SmallGroup nu
 - **An element's order** is the size of the closed subset that it generates. That's the usual order in a group, and still makes sense elsewhere. An inverse has to work from both sides.
 - **A substructure** is a subset that's closed and isn't empty. In a monoid, it needn't have the identity.
 - **Removing the last element** clears the typed cells that mention it. If it was the identity, the first element becomes that.
+- **The list of ways** is sorted by kind, then by SmallGroup number, and then in the order found. It goes at any change to the typed cells, size, laws or identity, and undoing that change doesn't bring it back.
+- **A mark** outlasts the list, until its law is ticked or shown as implied, or the page is reloaded.
 - **A name** has up to five characters, and has to show. Two names can't differ only by invisible characters, or by how an accent is encoded. Letters that look alike in different alphabets are allowed.
 
 ## The code
