@@ -1,7 +1,7 @@
 // A slow and plain way to finish tables, to compare the search with. It shares none of the search's
 // code, and has its own reading of the laws.
 import ./algebra/laws { Law }
-import ./algebra/operation { Fact }
+import ./algebra/operation { Fact, Operation }
 import ./logic/theory { Theory }
 
 type Grid { size: Int, identity: Int, laws: List<Law>, cells: List<Int?> }
@@ -102,3 +102,16 @@ pub fn shared_products(theory: Theory, typed: [Fact]) -> List<Fact>? {
 
   shared
 }
+
+// A table's products in reading order, under each order of its elements.
+pub fn renamings(op: Operation) -> List<List<Int>> {
+  var orders: List<List<Int>> = [[]]
+  for a in 0..op.size {
+    orders = orders.flat_map(it => List.filled_by(a + 1, at => it[..at] + [a] + it[at..]))
+  }
+
+  orders.map(order => order.flat_map(a => order.map(b => Int(order.find(op.times(a, b)) else never))))
+}
+
+// Two tables have the same shape exactly when one is a renaming of the other.
+pub fn shape_of(op: Operation) -> List<Int> { renamings(op).min() else never }

@@ -8,7 +8,7 @@ import ./logic/theory { Theory }
 import ./samples { metacyclic }
 import ./sheet { Sheet }
 
-fn shuffled(edit rng: Rng, op: Operation) -> Operation {
+pub fn shuffled(edit rng: Rng, op: Operation) -> Operation {
   order = rng.sample(elements(op.size), op.size)
   Operation.from(op.size, (a, b) => order.find(op.times(order[a], order[b])) else never)
 }
