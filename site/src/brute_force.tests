@@ -80,6 +80,17 @@ pub fn can_finish(theory: Theory, typed: [Fact]) -> Bool {
   not grid.is_broken() and grid.completion() is not none
 }
 
+fn Grid.completions(self) -> List<Operation> {
+  cell = @cells.find_where(it => it is none)
+    else return [Operation.from(@size, (a, b) => @times(a, b) else never)]
+  @ways_to_fill(cell).flat_map(way => way.completions())
+}
+
+pub fn all_completions(theory: Theory, typed: [Fact]) -> List<Operation> {
+  grid = Grid(theory, typed)
+  if grid.is_broken() { [] } else { grid.completions() }
+}
+
 // The products that all completions share, in reading order, or none if there's no completion.
 pub fn shared_products(theory: Theory, typed: [Fact]) -> List<Fact>? {
   grid = Grid(theory, typed)

@@ -93,6 +93,8 @@ pub fn Board.mark(self) -> Mark {
   Mark { facts: @facts.size, steps: @steps.size, followed: @followed }
 }
 
+pub fn Board.steps_since(self, mark: Mark) -> [Step] { @steps[mark.steps..] }
+
 // Goes back to a mark, and returns the steps that were taken since.
 pub fn Board.rewind(edit self, mark: Mark) -> List<Step> {
   while @facts.size > mark.facts and @facts.pop() is some(fact) {

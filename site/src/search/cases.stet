@@ -6,7 +6,7 @@ import ../logic/argument { Case, Refutation, Split, Step }
 import ../logic/choice { Choice }
 import ../logic/symmetry { Swap }
 import ../logic/theory { Theory }
-import ./board { Board }
+import ./board { Board, Mark }
 import ./choices
 import ./consequences
 
@@ -26,10 +26,21 @@ pub fn Search.new(theory: Theory, given: [Fact], effort: Int, seed: Int = 0) -> 
   search
 }
 
-pub fn Search.add_given(edit self, given: [Fact]) fails Refutation {
+// A search whose board has nothing on it yet, not even what the laws give.
+pub fn Search.blank(theory: Theory) -> Search {
+  Search { board: Board(theory), effort: 0, rng: random.new(0) }
+}
+
+pub fn Search.add_given(edit self, given: [Fact]) -> ignorable Choice? fails Refutation {
   for fact in given { @board.suppose(fact) }
   consequences.add_axioms(edit @board)
-  _ = @fill_in()
+  @fill_in()
+}
+
+// Goes back to a mark, and on from there with other products. They include all that it had then.
+pub fn Search.resume(edit self, mark: Mark, given: [Fact]) -> Choice? fails Refutation {
+  _ = @board.rewind(mark)
+  @add_given(given) catch refutation { fail refutation.after(@board.rewind(mark)) }
 }
 
 // Adds all that follows without supposing anything, and returns the best question to ask next.

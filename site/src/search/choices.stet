@@ -36,6 +36,41 @@ pub fn narrowest(board: Board) -> Narrowest? {
   best
 }
 
+// Elements that nothing has been said about are alike, so one of them can stand for the rest. This
+// picks the cell that keeps the most of them so. It returns none if there are no two to keep.
+pub fn keeping_symmetry(board: Board) -> Choice? {
+  fresh = unmentioned(board)
+  if fresh.size < 2 { return none }
+
+  var best: Narrowest? = none
+  for allowed in 0..=2 {
+    for cell in operation.cells(board.theory.size) {
+      if board.times(cell.row, cell.column) is none
+        and fresh.count(a => a == cell.row or a == cell.column) == allowed {
+        consider(edit best, board, :product(cell))
+      }
+    }
+
+    if best is some(it) { return it.choice }
+  }
+
+  none
+}
+
+// What the laws give on an empty table doesn't count, since it's the same for every element.
+fn unmentioned(board: Board) -> List<Element> {
+  identity = if board.theory.requires(:identity) { some(board.theory.identity) } else { none }
+  is_idempotent = board.theory.requires(:idempotent)
+  var is_mentioned = [false; max_size]
+  for fact in board.facts {
+    if identity == fact.row or identity == fact.column { continue }
+    if is_idempotent and fact.row == fact.column { continue }
+    for a in [fact.row, fact.column, fact.product] { is_mentioned[a] = true }
+  }
+
+  operation.elements(board.theory.size).filter(a => not is_mentioned[a] and identity != a)
+}
+
 // A tie goes to a cell between the elements that most is known about, where a clash comes soonest.
 fn by_mentions(board: Board) -> List<Element> {
   var mentions = [0; max_size]
