@@ -4,21 +4,21 @@ import ./operation { Element, Fact, Operation, elements, max_size }
 import ./renaming { Renaming, are_same }
 
 // A table that's ready to be compared with others.
-pub type Colored { pub readonly op: Operation, colors: List<u32>, facts: List<Fact> }
+pub type Colored { pub readonly op: Operation, colors: List<u32> }
   claim @colors == colors_of(@op)
-  claim every fact: Fact { @facts.has(fact) == @op.has(fact) }
 
 pub fn Colored.new(op: Operation) -> Colored {
   claim result.op == op
 
-  Colored { op, colors: colors_of(op), facts: operation.cells(op.size).map(it => op.fact_at(it)) }
+  Colored { op, colors: colors_of(op) }
 }
 
 pub fn Colored.is_same_as(self, other: Colored) -> Bool {
   claim result == are_same(@op, other.op)
 
   if @op.size != other.op.size or not @colors.all(it => other.colors.has(it)) { return false }
-  goal = Goal { facts: @facts, into: other.op, before: @colors, after: other.colors }
+  facts = operation.cells(@op.size).map(cell => @op.fact_at(cell))
+  goal = Goal { facts, into: other.op, before: @colors, after: other.colors }
   goal.search(Partial {}) is not none
 }
 

@@ -1,0 +1,150 @@
+import random
+import ../algebra/kinds { Kind }
+import ../algebra/laws { Law }
+import ../algebra/operation { TableSize, elements }
+import ../brute_force { all_completions, shape_of }
+import ../drawn
+import ../logic/theory { Theory }
+
+type Tiny = Int where 1 <= it <= 3
+
+const plenty = 1_000_000
+
+fn answer(question: Question, limit: Size = max_listed, effort: Int = plenty) -> Listing {
+  var census = Census(Listing(question, limit: limit), effort)
+  while census.listing.progress == :searching { census.advance(1000) }
+  census.listing
+}
+
+fn ask(kind: Kind, size: TableSize, typed: List<Fact> = [], marked: List<Law> = []) -> Listing {
+  answer(Question(Theory { size, ticked: kinds.laws_of(kind) }, typed, marked))
+}
+
+// The ways, if the listing says that these are all.
+fn all_of(listing: Listing) -> List<Operation> {
+  expect listing.progress == :all_found
+  listing.ways()
+}
+
+fn numbers(listing: Listing) -> List<Int> {
+  all_of(listing).map(op => small_groups.identify(op)?.number else panic("it isn't a group"))
+}
+
+fn rows(op: Operation) -> List<List<Int>> { elements(op.size).map(a => op.row(a).map(b => Int(b))) }
+
+test "there are five groups of eight, and four have an element of order four" {
+  expect numbers(ask(:group, 8)) == [1, 2, 5, 3, 4]
+  typed: List<Fact> = [Fact(1, 1, 2), Fact(2, 2, 0)]
+  listing = ask(:group, 8, typed: typed)
+  expect numbers(listing) == [1, 2, 3, 4]
+  expect listing.ways().all(op => typed.all(fact => op.has(fact)))
+}
+
+test "there are five groups of twelve, and the abelian ones come first" {
+  expect numbers(ask(:group, 12)) == [2, 5, 1, 3, 4]
+  expect numbers(ask(:group, 12, marked: [:commutative])) == [1, 3, 4]
+  expect numbers(ask(:abelian_group, 12)) == [2, 5]
+}
+
+test "the groups of every size are all found, whichever laws ask for them" {
+  size = each(1..=12)
+  ticked: List<Law> = each([:associative, :inverses], [:associative, :latin_rows, :latin_columns])
+  listing = answer(Question(Theory { size, ticked, identity: size / 2 }, [], []))
+  expect all_of(listing).size == [1, 1, 1, 2, 1, 2, 1, 5, 2, 2, 1, 5][size - 1]
+}
+
+test "semigroups are counted up to renaming, and not up to mirror image" {
+  expect all_of(ask(:semigroup, 3)).size == 24
+  expect all_of(ask(:semigroup, 4)).size == 188
+  expect all_of(ask(:semigroup, 4, marked: [:commutative])).size == 130
+  expect all_of(ask(:semigroup, 4, marked: [:commutative, :identity])).size == 114
+  expect all_of(ask(:semigroup, 2, marked: [:commutative])).map(rows).sorted()
+    == [[[0, 0], [1, 1]], [[0, 1], [0, 1]]]
+}
+
+test "of the 228 monoids of five, 200 are listed, and the limit counts after the marks" {
+  listing = ask(:monoid, 5)
+  expect listing.progress == :more_found and listing.ways().size == 200
+  expect all_of(ask(:monoid, 5, marked: [:commutative])).size == 150
+  expect all_of(answer(listing.question, limit: 228)).size == 228
+  expect answer(listing.question, limit: 227).progress == :more_found
+}
+
+test "five loops of five aren't associative, and none of four" {
+  expect all_of(ask(:unital_quasigroup, 5, marked: [:associative])).size == 5
+  expect all_of(ask(:unital_quasigroup, 4, marked: [:associative])) == []
+}
+
+test "with no laws, an identity can be any element" {
+  expect all_of(ask(:magma, 2)).size == 10
+  ways = all_of(ask(:magma, 2, typed: [Fact(0, 0, 1)]))
+  expect ways.size == 7 and rows(ways[0]) == [[1, 0], [0, 1]]
+  others = all_of(ask(:magma, 2, typed: [Fact(0, 0, 1)], marked: [:identity]))
+  expect others.map(shape_of).sorted() == ways[1..].map(shape_of).sorted()
+}
+
+// These counts are from the On-Line Encyclopedia of Integer Sequences.
+test "other kinds come to their known counts" {
+  (kind, size, count) = each(
+    (Kind.quandle, 6, 73),
+    (:rack, 5, 74),
+    (:semilattice, 6, 53),
+    (:band, 4, 46),
+    (:quasigroup, 4, 35),
+    (:unital_quasigroup, 6, 109),
+  )
+  expect all_of(ask(kind, size)).size == count
+}
+
+test "a search that runs out of effort says so, and keeps what it found" {
+  listing = answer(ask(:semigroup, 4).question, effort: 500)
+  expect listing.progress == :gave_up and 0 < listing.ways().size < 188
+}
+
+fn obeys(op: Operation, law: Law) -> Bool {
+  facts = operation.cells(op.size).map(cell => op.fact_at(cell))
+  elements(op.size).any(
+    identity => brute_force.can_finish(Theory { size: op.size, ticked: [law], identity }, facts)
+  )
+}
+
+test "the list is what brute force gives, in order" (seed: u64, size: Tiny, limit: u8) {
+  set_time_limit(120s)
+  var rng = random.new(seed)
+  sheet = drawn.sparse_sheet(edit rng, size)
+  marked = Law.all.filter(law => not sheet.theory.requires(law) and rng.chance(0.2))
+  right =
+    all_completions(sheet.theory, sheet.typed).filter(op => not marked.any(law => obeys(op, law)))
+  count = Set.of(right.map(shape_of)).size
+
+  listing = answer(Question(sheet.theory, sheet.typed, marked), limit: limit)
+  ways = listing.ways()
+  expect listing.progress == if count > limit { :more_found } else { :all_found }
+  expect ways.size == min(count, limit) and Set.of(ways.map(shape_of)).size == ways.size
+  expect ways.all(op => right.any(it => rows(it) == rows(op)))
+  places = ways.map(op => Kind.all.find(kinds.kind_of(op)) else never)
+  expect places == places.sorted()
+}
+
+test "groups that are renamed to fit typed cells are those that a plain walk finds" (seed: u64) {
+  set_time_limit(120s)
+  var rng = random.new(seed)
+  size = rng.choice([4, 6]) else never
+  ticked: List<Law> = each([:associative, :inverses], [:associative, :latin_rows, :latin_columns])
+  theory = Theory { size, ticked, identity: rng.below(size) }
+  typed = rng.sample(operation.cells(size), rng.below(4))
+    .map(it => Fact(it.row, it.column, rng.below(size)))
+  question = Question(theory, typed, [])
+  var plain = Census { listing: Listing(question), walk: Walk(theory, typed), effort: plenty }
+  plain.advance(plenty)
+  expect numbers(answer(question)) == numbers(plain.listing)
+}
+
+test "the list doesn't depend on the order of typing, or on how the effort is shared out" {
+  theory = Theory { size: 6, ticked: [:associative] }
+  typed: List<Fact> = [Fact(1, 2, 3), Fact(0, 0, 4)]
+  question = Question(theory, typed.reversed(), [:identity, :commutative])
+  var census = Census(Listing(question), plenty)
+  while census.listing.progress == :searching { census.advance(7) }
+  expect census.listing == answer(Question(theory, typed, [:commutative, :identity]))
+}
