@@ -178,7 +178,7 @@ fn check_case(theory: Theory, known: [Fact], choice: Choice, case: Case) -> Bool
   true
 }
 
-pub fn applies_after(
+fn applies_after(
   swap: Swap,
   theory: Theory,
   premises: [Fact],

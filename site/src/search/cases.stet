@@ -40,7 +40,14 @@ pub fn Search.add_given(edit self, given: [Fact]) -> ignorable Choice? fails Ref
 // Goes back to a mark, and on from there with other products. They include all that it had then.
 pub fn Search.resume(edit self, mark: Mark, given: [Fact]) -> Choice? fails Refutation {
   _ = @board.rewind(mark)
-  @add_given(given) catch refutation { fail refutation.after(@board.rewind(mark)) }
+  @effort -= 1
+  choice = @add_given(given) catch refutation {
+    @effort -= @board.steps_since(mark).size
+    fail refutation.after(@board.rewind(mark))
+  }
+
+  @effort -= @board.steps_since(mark).size
+  choice
 }
 
 // Adds all that follows without supposing anything, and returns the best question to ask next.

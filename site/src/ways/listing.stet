@@ -2,15 +2,20 @@
 import ../algebra/checks
 import ../algebra/kinds
 import ../algebra/laws { Law }
-import ../algebra/matching { Colored }
-import ../algebra/operation { Fact, Operation }
+import ./matching { Colored }
+import ../algebra/operation { Fact, Operation, TableSize }
 import ../algebra/renaming { are_same }
 import ../algebra/small_groups
 import ../logic/theory { is_completion }
+import ../search/scouting
 import ./question { Question }
 import ./walk { Walk }
 
 pub const max_listed = 200
+
+// The walk has this much effort to itself, and then takes turns with the scout.
+const head_start = 20_000
+const effort_per_sortie = 1000
 
 // `rank` is the place of the table's kind in the menu of laws, and then its SmallGroup number.
 type Entry { table: Colored, rank: (Int, Int) }
@@ -22,6 +27,8 @@ pub type Listing {
   pub readonly limit: Size,
   pub readonly progress: Progress = :searching,
   entries: List<Entry> = [],
+  // Tables that no renaming fits to the typed cells. That can be slow to find out.
+  misfits: List<Colored> = [],
 }
   claim every entry in @entries { @question.has_way(entry.table.op) }
   // No two entries are the same up to renaming.
@@ -35,6 +42,11 @@ pub type Listing {
   claim if @progress == :more_found {
     @entries.size == @limit and any op: Operation { is_missing(@question, @entries, op) }
   }
+  claim every misfit in @misfits { is_no_way(@question, misfit.op) }
+
+spec fn is_no_way(question: Question, found: Operation) -> Bool {
+  every op: Operation { not (question.has_way(op) and are_same(op, found)) }
+}
 
 // Whether this is a way, and no renaming of it is listed.
 spec fn is_missing(question: Question, entries: [Entry], op: Operation) -> Bool {
@@ -56,7 +68,12 @@ fn Listing.consider(edit self, found: Operation) {
   if @question.must_fail.any(law => checks.holds(found, law)) { return }
   colored = Colored(found)
   if @entries.any(entry => colored.is_same_as(entry.table)) { return }
-  way = fitted(@question, found) else return
+  if @misfits.any(misfit => colored.is_same_as(misfit)) { return }
+  way = fitted(@question, found) else {
+    @misfits.push(colored)
+    return
+  }
+
   if not is_completion(way, @question.theory, @question.typed) {
     panic("the search finished a table wrongly")
   }
@@ -83,7 +100,11 @@ fn fitted(question: Question, found: Operation) -> Operation? {
 }
 
 // A listing, and the search that's filling it.
-pub type Census { pub readonly listing: Listing, walk: Walk, effort: Int }
+pub type Census { pub readonly listing: Listing, walk: Walk, effort: Int, scouted: Int = 0 }
+
+// This lasts five to twenty seconds in a browser. It isn't a time, so that a search gives up at the
+// same place whenever it's run.
+pub fn usual_effort(size: TableSize) -> Int { 12_000_000 / size }
 
 pub fn Census.new(take listing: Listing, effort: Int) -> Census {
   Question { theory, typed, .. } = listing.question
@@ -96,15 +117,25 @@ pub fn Census.new(take listing: Listing, effort: Int) -> Census {
 
 // Spends some of the effort. How it's shared out among the calls makes no difference to the list.
 pub fn Census.advance(edit self, portion: Int) {
-  until = @effort - portion
-  while @listing.progress == :searching and @effort > until {
+  until = @spent() + portion
+  while @listing.progress == :searching and @spent() < until {
     if @walk.is_over() {
       @listing.progress = :all_found
-    } else if @effort <= 0 {
+    } else if @spent() >= @effort {
       @listing.progress = :gave_up
-    } else {
-      @effort -= 1
-      if @walk.step() is some(found) { @listing.consider(found) }
+    } else if @scouted + head_start < @walk.spent() {
+      @scout()
+    } else if @walk.step() is some(found) {
+      @listing.consider(found)
     }
   }
+}
+
+fn Census.spent(self) -> Int { @walk.spent() + @scouted }
+
+fn Census.scout(edit self) {
+  Question { theory, typed, .. } = @listing.question
+  sortie = scouting.scout(theory, typed, effort_per_sortie, @scouted)
+  @scouted += 1 + sortie.spent
+  if sortie.found is some(found) { @listing.consider(found) }
 }

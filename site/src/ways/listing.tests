@@ -8,7 +8,8 @@ import ../logic/theory { Theory }
 
 type Tiny = Int where 1 <= it <= 3
 
-const plenty = 1_000_000
+// Every size gets at least this much on the page.
+const plenty = usual_effort(operation.max_size)
 
 fn answer(question: Question, limit: Size = max_listed, effort: Int = plenty) -> Listing {
   var census = Census(Listing(question, limit: limit), effort)
@@ -96,6 +97,25 @@ test "other kinds come to their known counts" {
   expect all_of(ask(kind, size)).size == count
 }
 
+test "large tables are found, even where the first in order all obey the marked law" {
+  set_time_limit(120s)
+  (kind, law) = each(
+    (Kind.semigroup, Law.commutative),
+    (:semigroup, :distributive),
+    (:unital_quasigroup, :associative),
+  )
+  question = Question(Theory { size: 12, ticked: kinds.laws_of(kind) }, [], [law])
+  listing = answer(question, limit: 10, effort: plenty / 10)
+  expect listing.progress == :more_found and listing.ways().all(op => not obeys(op, law))
+}
+
+test "only the dihedral group of twelve has seven elements of order two, and none has eight" {
+  set_time_limit(120s)
+  squares = List.filled_by(8, a => Fact(a + 4, a + 4, 0))
+  expect numbers(ask(:group, 12, typed: squares[..7])) == [4]
+  expect numbers(ask(:group, 12, typed: squares)) == []
+}
+
 test "a search that runs out of effort says so, and keeps what it found" {
   listing = answer(ask(:semigroup, 4).question, effort: 500)
   expect listing.progress == :gave_up and 0 < listing.ways().size < 188
@@ -141,10 +161,12 @@ test "groups that are renamed to fit typed cells are those that a plain walk fin
 }
 
 test "the list doesn't depend on the order of typing, or on how the effort is shared out" {
-  theory = Theory { size: 6, ticked: [:associative] }
+  set_time_limit(120s)
+  theory = Theory { size: 12, ticked: [:latin_rows, :latin_columns] }
   typed: List<Fact> = [Fact(1, 2, 3), Fact(0, 0, 4)]
   question = Question(theory, typed.reversed(), [:identity, :commutative])
-  var census = Census(Listing(question), plenty)
+  var census = Census(Listing(question, limit: 20), plenty)
   while census.listing.progress == :searching { census.advance(7) }
-  expect census.listing == answer(Question(theory, typed, [:commutative, :identity]))
+  expect census.scouted > 0
+  expect census.listing == answer(Question(theory, typed, [:commutative, :identity]), limit: 20)
 }

@@ -3,7 +3,7 @@
 // nothing is dropped on its word alone.
 import ../algebra/operation { Element, Fact, Operation, TableSize, max_size }
 import ../algebra/renaming { are_same }
-import ../logic/argument { applies_after, check_refutation, check_steps }
+import ../logic/argument { check_refutation, check_steps }
 import ../logic/choice { Choice }
 import ../logic/symmetry { Swap }
 import ../logic/theory { Theory, has_all, is_model }
@@ -36,6 +36,9 @@ pub fn Walk.new(theory: Theory, given: [Fact]) -> Walk {
   search = Search.blank(theory)
   Walk { theory, open: [Branch { facts: given, start: search.board.mark() }], search }
 }
+
+// The effort that the steps so far have taken.
+pub fn Walk.spent(self) -> Int { -@search.effort }
 
 pub fn Walk.is_over(self) -> Bool {
   claim every op: Operation { not (result and @will_reach(op)) }
@@ -78,25 +81,37 @@ pub fn Walk.step(edit self) -> Operation? {
 
 // An option is left out if exchanging two elements turns its branch into that of an earlier one.
 fn unlike_options(theory: Theory, known: [Fact], choice: Choice) -> List<Element> {
+  cells = cells_of(known)
   var kept = List<Element>()
   for option in 0..theory.size {
-    if not kept.any(earlier => is_twin(theory, known, choice, earlier, option)) {
-      kept.push(option)
-    }
+    is_twin = kept.any(earlier => {
+      swap = Swap { one: earlier, other: option }
+      swap.is_allowed(theory)
+        and known.all(fact => shows(cells, swap.fact(fact)))
+        and choice.facts(earlier).all(fact => choice.facts(option).has(swap.fact(fact)))
+    })
+
+    if not is_twin { kept.push(option) }
   }
 
   kept
 }
 
-fn is_twin(theory: Theory, known: [Fact], choice: Choice, one: Element, other: Element) -> Bool {
-  swap = Swap { one, other }
-  supposed = choice.facts(other)
-  applies_after(swap, theory, choice.facts(one), known, supposed)
-    and applies_after(swap, theory, known, known, supposed)
+type Cells = [[Element?; max_size]; max_size]
+
+fn shows(cells: Cells, fact: Fact) -> Bool { cells[fact.row][fact.column] == fact.product }
+
+fn cells_of(facts: [Fact]) -> Cells {
+  claim every fact: Fact {
+    if shows(result, fact) { facts.has(fact) }
+  }
+
+  var cells: Cells = [[none; max_size]; max_size]
+  for fact in facts { cells[fact.row][fact.column] = fact.product }
+  cells
 }
 
 fn table_of(size: TableSize, facts: [Fact]) -> Operation {
-  var cells: [[Element?; max_size]; max_size] = [[none; max_size]; max_size]
-  for fact in facts { cells[fact.row][fact.column] = fact.product }
+  cells = cells_of(facts)
   Operation.from(size, (a, b) => cells[a][b] else panic("a cell was missed"))
 }

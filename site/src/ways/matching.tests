@@ -2,7 +2,7 @@ import random
 import ../brute_force { renamings, shape_of }
 import ../drawn { shuffled }
 import ../samples { metacyclic }
-import ./operation { Fact, Operation, TableSize }
+import ../algebra/operation { Fact, Operation, TableSize }
 
 type Small = Int where 1 <= it <= 5
 
@@ -41,11 +41,26 @@ fn rings(length: Int) -> Operation {
   })
 }
 
-test "tables whose elements all have one color are still told apart" {
+test "tables whose elements all look alike are told apart, with or without colors" {
   (one, other) = (each(3, 4, 6, 12), each(3, 4, 6, 12))
   var rng = random.new(1)
-  expect colors_of(rings(one)) == colors_of(rings(other))
+  facts = operation.cells(12).map(cell => rings(one).fact_at(cell))
+  expect (renamed_to_have(shuffled(edit rng, rings(other)), facts) is not none) == (one == other)
   expect is_same(rings(one), shuffled(edit rng, rings(other))) == (one == other)
+}
+
+// Only the last element moves any other, and it turns the first seven in one ring or in two.
+fn turning(first_ring: Int) -> Operation {
+  Operation.from(12, (a, b) => {
+    if b != 11 or a >= 7 { return a }
+    if a == first_ring - 1 { 0 } else if a == 6 { first_ring } else { a + 1 }
+  })
+}
+
+test "elements that are alike don't hide a renaming, or a difference" (seed: u64) {
+  var rng = random.new(seed)
+  expect is_same(turning(3), shuffled(edit rng, turning(4)))
+  expect not is_same(turning(3), shuffled(edit rng, turning(7)))
 }
 
 test "a table is renamed to have some products whenever it can be" (seed: u64, size: Small) {

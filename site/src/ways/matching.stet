@@ -1,7 +1,8 @@
 // Looks for a renaming by trying every one that might do. So when it finds none, there is none.
+import ../logic/symmetry { Swap }
 import ./colors { colors_of }
-import ./operation { Element, Fact, Operation, elements, max_size }
-import ./renaming { Renaming, are_same }
+import ../algebra/operation { Element, Fact, Operation, elements, max_size }
+import ../algebra/renaming { Renaming, are_same }
 
 // A table that's ready to be compared with others.
 pub type Colored { pub readonly op: Operation, colors: List<u32> }
@@ -75,12 +76,19 @@ fn Goal.search(self, partial: Partial) -> Renaming? {
   }
 
   a = @narrowest(partial) else return @finished(partial)
+  var failed = List<Element>()
   for b in 0..@into.size {
-    if not @allows(partial, a, b) { continue }
+    if not @allows(partial, a, b) or failed.any(other => @are_alike(other, b)) { continue }
     if @search(partial.sending(a, b)) is some(found) { return found }
+    failed.push(b)
   }
 
   none
+}
+
+// If exchanging two elements leaves the table as it is, then either does as well as the other.
+fn Goal.are_alike(self, one: Element, other: Element) -> Bool {
+  @after[one] == @after[other] and Swap { one, other }.operation(@into) == @into
 }
 
 fn Goal.finished(self, partial: Partial) -> Renaming? {
@@ -98,6 +106,12 @@ fn Goal.finished(self, partial: Partial) -> Renaming? {
 // about, or an element that no fact mentions would be tried everywhere in vain.
 fn Goal.narrowest(self, partial: Partial) -> Element? {
   claim if result is some(a) { a < @into.size }
+
+  // A product of two renamed elements has only one, and is quick to spot.
+  for it in @facts {
+    is_forced = partial.to[it.row] is not none and partial.to[it.column] is not none
+    if is_forced and partial.to[it.product] is none and it.fits(@into.size) { return it.product }
+  }
 
   var best: Element? = none, best_rank = (0, 0)
   for a in 0..@into.size {
