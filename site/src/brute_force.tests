@@ -121,7 +121,9 @@ pub fn renamings(op: Operation) -> List<List<Int>> {
     orders = orders.flat_map(it => List.filled_by(a + 1, at => it[..at] + [a] + it[at..]))
   }
 
-  orders.map(order => order.flat_map(a => order.map(b => Int(order.find(op.times(a, b)) else never))))
+  orders.map(
+    order => order.flat_map(a => order.map(b => Int(order.find(op.times(a, b)) else never)))
+  )
 }
 
 // Two tables have the same shape exactly when one is a renaming of the other.

@@ -19,7 +19,7 @@ pub fn Swap.is_allowed(self, theory: Theory) -> Bool {
   @one < theory.size and @other < theory.size and not moves_identity
 }
 
-spec fn Swap.turns(self, op: Operation, into: Operation) -> Bool {
+pub spec fn Swap.turns(self, op: Operation, into: Operation) -> Bool {
   @one < op.size and @other < op.size and into.size == op.size and every a in 0..op.size {
     every b in 0..op.size {
       into.times(a, b) == @element(op.times(@element(a), @element(b)))
@@ -42,7 +42,7 @@ pub fn Swap.operation(self, op: Operation) -> Operation {
   Operation { size: op.size, products }
 }
 
-fn Swap.renaming(self, size: TableSize) -> Renaming {
+pub fn Swap.renaming(self, size: TableSize) -> Renaming {
   require @one < size and @other < size
   claim result.size == size and every a in 0..size { result.to[a] == @element(a) }
   claim never panics

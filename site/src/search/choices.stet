@@ -46,7 +46,7 @@ pub fn keeping_symmetry(board: Board) -> Choice? {
   for allowed in 0..=2 {
     for cell in operation.cells(board.theory.size) {
       if board.times(cell.row, cell.column) is none
-        and fresh.count(a => a == cell.row or a == cell.column) == allowed {
+          and fresh.count(a => a == cell.row or a == cell.column) == allowed {
         consider(edit best, board, :product(cell))
       }
     }

@@ -4,12 +4,14 @@ import ../algebra/kinds
 import ../algebra/laws { Law }
 import ./matching { Colored }
 import ../algebra/operation { Fact, Operation, TableSize }
-import ../algebra/renaming { are_same }
+import ../algebra/renaming { are_same, same_both_ways, same_if_equal, same_in_turn, same_laws }
 import ../algebra/small_groups
-import ../logic/theory { is_completion }
+import ../logic/theory { has_all, is_completion }
 import ../search/scouting
 import ./question { Question }
 import ./walk { Walk }
+
+part proofs/listing
 
 pub const max_listed = 200
 
@@ -59,12 +61,39 @@ pub fn Listing.new(question: Question, limit: Size = max_listed) -> Listing {
   Listing { question, limit }
 }
 
-pub fn Listing.ways(self) -> List<Operation> { @entries.map(entry => entry.table.op) }
+pub fn Listing.ways(self) -> List<Operation> {
+  claim every way in result { @question.has_way(way) }
+  claim every i, one in result {
+    every j, other in result { i == j or not are_same(one, other) }
+  }
+
+  claim every op: Operation {
+    if @progress == :all_found and @question.has_way(op) {
+      any way in result { are_same(op, way) }
+    }
+  }
+
+  claim result.size <= @limit
+  claim if @progress == :more_found {
+    result.size == @limit and any op: Operation {
+      @question.has_way(op) and every way in result { not are_same(op, way) }
+    }
+  }
+
+  @entries.map(entry => entry.table.op)
+}
 
 // Lists a renaming of this table, if one is a way and none is listed yet.
 fn Listing.consider(edit self, found: Operation) {
-  require @progress == :searching
+  require @progress == :searching and found.size == @question.theory.size
+  claim @question == old @question and @limit == old @limit
+  claim every op: Operation {
+    if @progress == :searching and is_missing(@question, @entries, op) {
+      is_missing(@question, old @entries, op) and not are_same(op, found)
+    }
+  }
 
+  proof all_or_none_alike(found)
   if @question.must_fail.any(law => checks.holds(found, law)) { return }
   colored = Colored(found)
   if @entries.any(entry => colored.is_same_as(entry.table)) { return }
@@ -78,9 +107,26 @@ fn Listing.consider(edit self, found: Operation) {
     panic("the search finished a table wrongly")
   }
 
+  prove is_missing(@question, @entries, way)
+  @add(way)
+}
+
+fn Listing.add(edit self, way: Operation) {
+  proved require @progress == :searching and is_missing(@question, @entries, way)
+  claim @question == old @question and @limit == old @limit
+  claim every op: Operation {
+    if @progress == :searching and is_missing(@question, @entries, op) {
+      is_missing(@question, old @entries, op) and not are_same(op, way)
+    }
+  }
+
   if @entries.size == @limit {
     @progress = :more_found
     return
+  }
+
+  prove every entry in @entries { not are_same(entry.table.op, way) } by {
+    same_both_ways(entry.table.op, way)
   }
 
   rank = (Int(kinds.kind_of(way)), small_groups.identify(way)?.number else 0)
@@ -89,6 +135,10 @@ fn Listing.consider(edit self, found: Operation) {
 
 // Renames a table, if need be, so that it has the typed products and the chosen identity.
 fn fitted(question: Question, found: Operation) -> Operation? {
+  require found.size == question.theory.size
+  claim if result is some(way) { are_same(found, way) } else { is_no_way(question, found) }
+
+  proof same_if_equal(found, found)
   if question.typed.all(fact => found.has(fact)) { return found }
   var wanted = question.typed
   if question.theory.requires(:identity) {
@@ -96,17 +146,29 @@ fn fitted(question: Question, found: Operation) -> Operation? {
     wanted += operation.elements(found.size).map(a => Fact(e, a, a))
   }
 
+  prove every op: Operation {
+    if question.has_way(op) { has_all(op, wanted) }
+  }
+
   matching.renamed_to_have(found, wanted)
 }
 
 // A listing, and the search that's filling it.
 pub type Census { pub readonly listing: Listing, walk: Walk, effort: Int, scouted: Int = 0 }
+  // Each way that isn't listed yet is still ahead of the walk.
+  claim every op: Operation {
+    if @listing.progress == :searching and is_missing(@listing.question, @listing.entries, op) {
+      @walk.will_reach(op)
+    }
+  }
 
 // This lasts five to twenty seconds in a browser. It isn't a time, so that a search gives up at the
 // same place whenever it's run.
 pub fn usual_effort(size: TableSize) -> Int { 12_000_000 / size }
 
 pub fn Census.new(take listing: Listing, effort: Int) -> Census {
+  claim result.listing == listing
+
   Question { theory, typed, .. } = listing.question
 
   // Groups are few, but typed cells spoil the symmetry that makes them quick to go through. So
@@ -117,6 +179,8 @@ pub fn Census.new(take listing: Listing, effort: Int) -> Census {
 
 // Spends some of the effort. How it's shared out among the calls makes no difference to the list.
 pub fn Census.advance(edit self, portion: Int) {
+  claim @listing.question == old @listing.question and @listing.limit == old @listing.limit
+
   until = @spent() + portion
   while @listing.progress == :searching and @spent() < until {
     if @walk.is_over() {

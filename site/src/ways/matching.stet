@@ -1,11 +1,14 @@
 // Looks for a renaming by trying every one that might do. So when it finds none, there is none.
-import ../logic/symmetry { Swap }
-import ./colors { colors_of }
 import ../algebra/operation { Element, Fact, Operation, elements, max_size }
-import ../algebra/renaming { Renaming, are_same }
+import ../algebra/renaming { Renaming, are_same, turns_back }
+import ../logic/symmetry { Swap }
+import ../logic/theory { has_all }
+import ./colors { Colors, colors_of, keeps_colors, plain }
+
+part proofs/matching
 
 // A table that's ready to be compared with others.
-pub type Colored { pub readonly op: Operation, colors: List<u32> }
+pub type Colored { pub readonly op: Operation, colors: Colors }
   claim @colors == colors_of(@op)
 
 pub fn Colored.new(op: Operation) -> Colored {
@@ -17,33 +20,56 @@ pub fn Colored.new(op: Operation) -> Colored {
 pub fn Colored.is_same_as(self, other: Colored) -> Bool {
   claim result == are_same(@op, other.op)
 
-  if @op.size != other.op.size or not @colors.all(it => other.colors.has(it)) { return false }
-  facts = operation.cells(@op.size).map(cell => @op.fact_at(cell))
-  goal = Goal { facts, into: other.op, before: @colors, after: other.colors }
+  proof same_means_same_colors(@op, other.op)
+  if @op.size != other.op.size { return false }
+  for a in 0..@op.size {
+    if not other.colors.has(@colors[a]) { return false }
+  }
+
+  goal = Goal { facts: facts_of(@op), into: other.op, before: @colors, after: other.colors }
+  proof met_by_just_the_renamings(goal, @op)
   goal.search(Partial {}) is not none
+}
+
+fn facts_of(op: Operation) -> List<Fact> {
+  claim every fact: Fact { result.has(fact) == op.has(fact) }
+
+  cells = operation.cells(op.size)
+  prove every fact: Fact {
+    if op.has(fact) { cells.has(fact.cell()) and op.fact_at(fact.cell()) == fact }
+  }
+
+  cells.map(cell => op.fact_at(cell))
 }
 
 // Renames a table so that it has these products.
 pub fn renamed_to_have(op: Operation, facts: [Fact]) -> Operation? {
   require facts.all(fact => fact.fits(op.size))
-  claim if result is some(renamed) { are_same(op, renamed) and facts.all(it => renamed.has(it)) }
+  claim if result is some(renamed) { are_same(op, renamed) and has_all(renamed, facts) }
   claim if result is none {
-    every other: Operation { not (are_same(other, op) and facts.all(it => other.has(it))) }
+    every other: Operation { not (are_same(other, op) and has_all(other, facts)) }
   }
 
-  plain = List.filled(op.size, u32(0))
-  found = try Goal { facts, into: op, before: plain, after: plain }.search(Partial {})
+  goal = Goal { facts, into: op, before: plain, after: plain }
+  found = goal.search(Partial {}) else {
+    proof met_by_any_with_the_facts(goal)
+    return none
+  }
+
   found.reversed().operation(op)
 }
 
-// Asks for a renaming that turns the facts into products of a table, and one list of colors into
-// the other.
-type Goal { facts: [Fact], into: read Operation, before: [u32], after: [u32] }
+// Asks for a renaming that turns the facts into products of a table, and keeps each element's
+// color.
+type Goal { facts: List<Fact>, into: Operation, before: Colors, after: Colors }
+  claim every fact in @facts { fact.fits(@into.size) }
+
+spec fn Goal.fits_facts(self, renaming: Renaming) -> Bool {
+  renaming.size == @into.size and every fact in @facts { @into.has(renaming.fact(fact)) }
+}
 
 spec fn Goal.is_met_by(self, renaming: Renaming) -> Bool {
-  renaming.size == @into.size
-    and colors.keeps(renaming, @before, @after)
-    and every fact in @facts { fact.fits(@into.size) and @into.has(renaming.fact(fact)) }
+  @fits_facts(renaming) and colors.keeps(renaming, @before, @after)
 }
 
 // The part of a renaming that has been chosen so far.
@@ -51,26 +77,38 @@ type Partial {
   to: [Element?; max_size] = [none; max_size],
   from: [Element?; max_size] = [none; max_size],
 }
+  claim every a in 0..max_size {
+    (@to[a] is none or @from[@to[a] else 0] == a)
+      and (@from[a] is none or @to[@from[a] else 0] == a)
+  }
 
 spec fn Partial.leads_to(self, renaming: Renaming) -> Bool {
-  every a in 0..renaming.size {
-    (@to[a] is none or @to[a] == renaming.to[a])
-      and (@from[a] is none or @from[a] == renaming.from[a])
+  every a in 0..max_size {
+    if @to[a] is some(b) { a < renaming.size and renaming.to[a] == b }
+  }
+}
+
+// Whether some renaming that goes on from this part meets the goal, and sends a to b.
+spec fn Goal.can_send(self, partial: Partial, a: Element, b: Element) -> Bool {
+  any renaming: Renaming {
+    @is_met_by(renaming) and partial.leads_to(renaming) and renaming.to[a] == b
   }
 }
 
 fn Partial.sending(self, a: Element, b: Element) -> Partial {
-  var more = self
-  more.to[a] = b
-  more.from[b] = a
-  more
+  require @to[a] is none and @from[b] is none
+  claim every x in 0..max_size {
+    result.to[x] == if x == a { some(b) } else { @to[x] }
+  }
+
+  var to = @to, from = @from
+  to[a] = b
+  from[b] = a
+  Partial { to, from }
 }
 
 fn Goal.search(self, partial: Partial) -> Renaming? {
-  claim if result is some(found) {
-    found.size == @into.size and every fact in @facts { @into.has(found.fact(fact)) }
-  }
-
+  claim if result is some(found) { @fits_facts(found) }
   claim if result is none {
     every renaming: Renaming { not (@is_met_by(renaming) and partial.leads_to(renaming)) }
   }
@@ -78,7 +116,15 @@ fn Goal.search(self, partial: Partial) -> Renaming? {
   a = @narrowest(partial) else return @finished(partial)
   var failed = List<Element>()
   for b in 0..@into.size {
-    if not @allows(partial, a, b) or failed.any(other => @are_alike(other, b)) { continue }
+    invariant every tried in 0..b { not @can_send(partial, a, tried) }
+    invariant every other in failed { other < b and partial.from[other] is none }
+
+    if not @allows(partial, a, b) { continue }
+    if failed.first_where(other => @are_alike(other, b)) is some(other) {
+      proof alike_does_as_well(self, partial, a, other, b)
+      continue
+    }
+
     if @search(partial.sending(a, b)) is some(found) { return found }
     failed.push(b)
   }
@@ -88,10 +134,17 @@ fn Goal.search(self, partial: Partial) -> Renaming? {
 
 // If exchanging two elements leaves the table as it is, then either does as well as the other.
 fn Goal.are_alike(self, one: Element, other: Element) -> Bool {
+  require one < @into.size and other < @into.size
+
   @after[one] == @after[other] and Swap { one, other }.operation(@into) == @into
 }
 
 fn Goal.finished(self, partial: Partial) -> Renaming? {
+  claim if result is some(found) { @fits_facts(found) }
+  claim if result is none {
+    every renaming: Renaming { not (@fits_facts(renaming) and partial.leads_to(renaming)) }
+  }
+
   var to = [Element(0); max_size], from = [Element(0); max_size]
   for a in 0..@into.size {
     to[a] = partial.to[a] else panic("an element wasn't renamed")
@@ -105,12 +158,12 @@ fn Goal.finished(self, partial: Partial) -> Renaming? {
 // The element that has the fewest places left to go. A tie goes to the one that most is known
 // about, or an element that no fact mentions would be tried everywhere in vain.
 fn Goal.narrowest(self, partial: Partial) -> Element? {
-  claim if result is some(a) { a < @into.size }
+  claim if result is some(a) { a < @into.size and partial.to[a] is none }
 
-  // A product of two renamed elements has only one, and is quick to spot.
+  // A product of two renamed elements has only one place, and is quick to spot.
   for it in @facts {
     is_forced = partial.to[it.row] is not none and partial.to[it.column] is not none
-    if is_forced and partial.to[it.product] is none and it.fits(@into.size) { return it.product }
+    if is_forced and partial.to[it.product] is none { return it.product }
   }
 
   var best: Element? = none, best_rank = (0, 0)
@@ -126,10 +179,8 @@ fn Goal.narrowest(self, partial: Partial) -> Element? {
 }
 
 fn Goal.allows(self, partial: Partial, a: Element, b: Element) -> Bool {
-  require a < @into.size and b < @into.size
-  claim every renaming: Renaming {
-    if @is_met_by(renaming) and partial.leads_to(renaming) and renaming.to[a] == b { result }
-  }
+  require a < @into.size and partial.to[a] is none
+  claim if result { partial.from[b] is none } else { not @can_send(partial, a, b) }
 
   if partial.from[b] is not none or @before[a] != @after[b] { return false }
   more = partial.sending(a, b)
@@ -137,6 +188,10 @@ fn Goal.allows(self, partial: Partial, a: Element, b: Element) -> Bool {
 }
 
 fn Goal.is_open(self, partial: Partial, fact: Fact) -> Bool {
+  claim every renaming: Renaming {
+    if @is_met_by(renaming) and partial.leads_to(renaming) and @facts.has(fact) { result }
+  }
+
   row = partial.to[fact.row] else return true
   column = partial.to[fact.column] else return true
   product = @into.times(row, column)

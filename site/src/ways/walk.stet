@@ -1,15 +1,17 @@
 // Goes through all the completions of a table, a branch at a time, and leaves out only renamings of
 // ones that it does reach. The search says what follows in a branch and where to split it, and
 // nothing is dropped on its word alone.
-import ../algebra/operation { Element, Fact, Operation, TableSize, max_size }
-import ../algebra/renaming { are_same }
-import ../logic/argument { check_refutation, check_steps }
-import ../logic/choice { Choice }
-import ../logic/symmetry { Swap }
+import ../algebra/operation { Element, Fact, Operation, max_size }
+import ../algebra/renaming { are_same, same_if_equal, same_in_turn }
+import ../logic/argument { Step, check_refutation, check_steps }
+import ../logic/choice { Choice, some_option_holds }
+import ../logic/symmetry { Swap, swap_keeps_model }
 import ../logic/theory { Theory, has_all, is_model }
 import ../search/board { Mark }
 import ../search/cases { Search }
 import ../search/choices
+
+part proofs/walk
 
 // `start` is how the search's board stood when this branch was split off.
 type Branch { facts: List<Fact>, start: Mark }
@@ -33,6 +35,7 @@ pub fn Walk.new(theory: Theory, given: [Fact]) -> Walk {
     if is_model(op, theory) and has_all(op, given) { result.will_reach(op) }
   }
 
+  prove every op: Operation { are_same(op, op) } by { same_if_equal(op, op) }
   search = Search.blank(theory)
   Walk { theory, open: [Branch { facts: given, start: search.board.mark() }], search }
 }
@@ -55,46 +58,105 @@ pub fn Walk.step(edit self) -> Operation? {
     }
   }
 
-  Branch { facts, start } = try @open.pop()
-  narrowest = @search.resume(start, facts) catch refutation {
-    if not (refutation.premises.all(it => facts.has(it))
-        and check_refutation(@theory, refutation)) {
-      panic("the search found a contradiction that isn't one")
-    }
-
-    return none
-  }
-
-  steps = @search.board.steps_since(start)
-  if not check_steps(@theory, facts, steps) { panic("the search took a step that doesn't follow") }
-  known = facts + steps.map(step => step.fact)
-  choice =
-    choices.keeping_symmetry(@search.board) else narrowest else return table_of(@theory.size, known)
-  if not choice.is_allowed(@theory) { panic("the search split where it can't") }
-
-  for option in reverse unlike_options(@theory, known, choice) {
-    @open.push(Branch { facts: known + choice.facts(option), start: @search.board.mark() })
+  branch = try @open.pop()
+  match take follow(@theory, edit @search, branch) {
+    :finished(op) => return op
+    :split(parts) => @open.append(parts)
   }
 
   none
 }
 
-// An option is left out if exchanging two elements turns its branch into that of an earlier one.
-fn unlike_options(theory: Theory, known: [Fact], choice: Choice) -> List<Element> {
+// A branch that's refuted splits into no parts.
+type Outcome = finished(Operation) | split(List<Branch>)
+
+fn follow(theory: Theory, edit search: Search, branch: Branch) -> Outcome {
+  claim every op: Operation {
+    if has_completion_like(theory, branch.facts, op) {
+      match result {
+        :finished(found) => are_same(op, found)
+        :split(parts) => any part in parts { has_completion_like(theory, part.facts, op) }
+      }
+    }
+  }
+
+  narrowest = search.resume(branch.start, branch.facts) catch refutation {
+    is_valid = refutation.premises.all(fact => branch.facts.has(fact))
+      and check_refutation(theory, refutation)
+    if not is_valid { panic("the search found a contradiction that isn't one") }
+    return :split([])
+  }
+
+  known = with_deductions(theory, branch.facts, search.board.steps_since(branch.start))
+  choice = choices.keeping_symmetry(search.board)
+    else narrowest
+    else return :finished(table_of(theory, known))
+
+  if not choice.is_allowed(theory) { panic("the search split where it can't") }
+  :split(parts_of(theory, known, choice, search.board.mark()))
+}
+
+fn with_deductions(theory: Theory, given: [Fact], steps: [Step]) -> List<Fact> {
+  claim every op: Operation {
+    if is_model(op, theory) and has_all(op, given) { has_all(op, result) }
+  }
+
+  if not check_steps(theory, given, steps) { panic("the search took a step that doesn't follow") }
+  given + steps.map(step => step.fact)
+}
+
+// There's a part for each option, unless exchanging two elements turns it into an earlier one. The
+// first comes last, to be taken first.
+fn parts_of(theory: Theory, known: [Fact], choice: Choice, start: Mark) -> List<Branch> {
+  require choice.is_allowed(theory)
+  claim every op: Operation {
+    if has_completion_like(theory, known, op) {
+      any part in result { has_completion_like(theory, part.facts, op) }
+    }
+  }
+
   cells = cells_of(known)
   var kept = List<Element>()
   for option in 0..theory.size {
-    is_twin = kept.any(earlier => {
-      swap = Swap { one: earlier, other: option }
-      swap.is_allowed(theory)
-        and known.all(fact => shows(cells, swap.fact(fact)))
-        and choice.facts(earlier).all(fact => choice.facts(option).has(swap.fact(fact)))
-    })
+    invariant every earlier in 0..option {
+      any it in kept { stands_for(theory, known, choice, it, earlier) }
+    }
 
-    if not is_twin { kept.push(option) }
+    if not kept.any(it => is_twin(theory, known, cells, choice, it, option)) { kept.push(option) }
   }
 
-  kept
+  var parts = List<Branch>()
+  for option in reverse kept {
+    parts.push(Branch { facts: known + choice.facts(option), start })
+  }
+
+  proof parts_cover(theory, known, choice, kept, parts)
+  parts
+}
+
+fn is_twin(
+  theory: Theory,
+  known: [Fact],
+  cells: Cells,
+  choice: Choice,
+  one: Element,
+  other: Element,
+) -> Bool {
+  proved require every fact: Fact {
+    if shows(cells, fact) { known.has(fact) }
+  }
+
+  claim if result { stands_for(theory, known, choice, one, other) }
+
+  swap = Swap { one, other }
+  is_alike = swap.is_allowed(theory)
+    and known.all(fact => shows(cells, swap.fact(fact)))
+    and choice.facts(one).all(fact => choice.facts(other).has(swap.fact(fact)))
+  if is_alike {
+    proof twin_stands_for(theory, known, choice, swap)
+  }
+
+  is_alike
 }
 
 type Cells = [[Element?; max_size]; max_size]
@@ -111,7 +173,22 @@ fn cells_of(facts: [Fact]) -> Cells {
   cells
 }
 
-fn table_of(size: TableSize, facts: [Fact]) -> Operation {
+fn table_of(theory: Theory, facts: [Fact]) -> Operation {
+  claim every op: Operation {
+    if has_completion_like(theory, facts, op) { are_same(op, result) }
+  }
+
   cells = cells_of(facts)
-  Operation.from(size, (a, b) => cells[a][b] else panic("a cell was missed"))
+  var products = [[Element(0); max_size]; max_size]
+  for a in 0..theory.size {
+    for b in 0..theory.size { products[a][b] = cells[a][b] else panic("a cell was missed") }
+  }
+
+  table = Operation { size: theory.size, products }
+  prove every a in 0..theory.size {
+    every b in 0..theory.size { shows(cells, Fact(a, b, table.times(a, b))) }
+  }
+
+  proof full_table_is_alone(theory, facts, table)
+  table
 }

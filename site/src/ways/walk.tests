@@ -1,5 +1,4 @@
 import random
-import ../algebra/laws { Law }
 import ../brute_force { all_completions, shape_of }
 import ../drawn
 import ../logic/theory { is_completion }

@@ -1,5 +1,80 @@
-// A renamed table obeys just the laws that it did before.
+// Being the same is an equivalence, and a renamed table obeys just the laws that it did before.
 part of renaming
+
+pub proof fn same_both_ways(one: Operation, other: Operation) {
+  claim are_same(one, other) == are_same(other, one)
+
+  prove every renaming: Renaming {
+    if renaming.turns(one, other) { are_same(other, one) }
+  } by {
+    turns_back(renaming, one, other)
+  }
+
+  prove every renaming: Renaming {
+    if renaming.turns(other, one) { are_same(one, other) }
+  } by {
+    turns_back(renaming, other, one)
+  }
+}
+
+pub proof fn same_in_turn(first: Operation, second: Operation, third: Operation) {
+  claim if are_same(first, second) and are_same(second, third) { are_same(first, third) }
+
+  prove every one: Renaming {
+    every next: Renaming {
+      if one.turns(first, second) and next.turns(second, third) { are_same(first, third) }
+    }
+  } by {
+    prove one.then(next).turns(first, third)
+  }
+}
+
+pub proof fn same_if_equal(one: Operation, other: Operation) {
+  require one.size == other.size
+  require every a in 0..one.size {
+    every b in 0..one.size { one.times(a, b) == other.times(a, b) }
+  }
+
+  claim are_same(one, other)
+
+  prove Renaming.unchanged(one.size).turns(one, other)
+}
+
+pub proof fn same_laws(one: Operation, other: Operation) {
+  require are_same(one, other)
+  claim every law: Law { laws.obeys(one, law) == laws.obeys(other, law) }
+
+  prove every renaming: Renaming {
+    if renaming.turns(one, other) {
+      every law: Law { laws.obeys(one, law) == laws.obeys(other, law) }
+    }
+  } by {
+    keeps_laws(renaming, one, other)
+  }
+}
+
+fn Renaming.unchanged(size: TableSize) -> Renaming {
+  claim result.size == size and every a in 0..size { result.to[a] == a }
+  claim never panics
+
+  var to = [Element(0); max_size]
+  for a in 0..size { to[a] = a }
+  Renaming { size, to, from: to }
+}
+
+pub fn Renaming.then(self, next: Renaming) -> Renaming {
+  require next.size == @size
+  claim result.size == @size and every a in 0..@size { result.to[a] == next.to[@to[a]] }
+  claim never panics
+
+  var to = [Element(0); max_size], from = [Element(0); max_size]
+  for a in 0..@size {
+    to[a] = next.to[@to[a]]
+    from[a] = @from[next.from[a]]
+  }
+
+  Renaming { size: @size, to, from }
+}
 
 pub proof fn keeps_laws(renaming: Renaming, op: Operation, renamed: Operation) {
   require renaming.turns(op, renamed)
