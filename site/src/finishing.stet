@@ -1,7 +1,7 @@
 // Picks one of the ways to finish a table.
 import ./algebra/operation { Fact, Operation }
 import ./findings { Findings }
-import ./logic/theory { has_all, is_completion, is_only_completion }
+import ./logic/theory { has_all, is_completion, is_only_completion, is_the_only_one }
 import ./search/cases { Search }
 import ./search/survey
 import ./sheet { Sheet }
@@ -22,12 +22,23 @@ pub fn finish(edit sheet: Sheet, findings: Findings, effort: Int, seed: Int) {
     panic("the search finished a table wrongly")
   }
 
+  finish_as(edit sheet, findings, goal, effort)
+}
+
+// Types a few more products, after which the laws force just this table.
+pub fn finish_as(edit sheet: Sheet, findings: Findings, goal: Operation, effort: Int) {
+  require findings.is_about(sheet.theory, sheet.typed)
+  require is_completion(goal, sheet.theory, sheet.typed)
+  claim sheet.theory == old sheet.theory and sheet.labels == old sheet.labels
+  claim every fact in old sheet.typed { sheet.typed.has(fact) }
+  claim is_only_completion(goal, sheet.theory, sheet.typed)
+
   sheet.enter_all(moves_to(goal, findings) catch _ { panic("a part of a completion was refuted") })
 
   // This is what the page will work out next.
-  if Findings(sheet.theory, sheet.typed, effort).finished() is none {
-    panic("the table was left unfinished")
-  }
+  forced = Findings(sheet.theory, sheet.typed, effort).finished()
+    else panic("the table was left unfinished")
+  proof is_the_only_one(goal, forced, sheet.theory, sheet.typed)
 }
 
 fn moves_to(goal: Operation, findings: Findings) -> List<Fact> {

@@ -1,6 +1,7 @@
 import random
 import ./algebra/checks
 import ./algebra/kinds { Kind }
+import ./algebra/laws { Law }
 import ./algebra/operation { TableSize }
 import ./drawn
 import ./examples { Example }
@@ -34,6 +35,20 @@ test "a drawn table keeps its typed cells and its deductions, and ends complete"
   after = Findings(sheet.theory, sheet.typed, quick_effort)
   expect sheet.typed[..before.typed.size] == before.typed and after.status() == :complete
   expect after.finished() is some(op) and before.known().all(fact => op.has(fact))
+}
+
+test "a table is finished as just the one that's asked for" (seed: u64, size: TableSize) {
+  set_time_limit(120s)
+  var rng = random.new(seed)
+  goal = drawn.table(edit rng, size)
+  ticked = Law.all.filter(law => checks.holds(goal, law) and rng.chance(0.8))
+  var sheet = Sheet(Theory { size, ticked, identity: checks.identity_of(goal) else 0 })
+  typed = rng.sample(operation.cells(size), rng.below(size)).map(cell => goal.fact_at(cell))
+  sheet.enter_all(typed)
+
+  finish_as(edit sheet, Findings(sheet.theory, typed, quick_effort), goal, quick_effort)
+  expect sheet.typed[..typed.size] == typed
+  expect Findings(sheet.theory, sheet.typed, quick_effort).finished() == goal
 }
 
 test "a table that's impossible, or plainly complete, is left as it is" {

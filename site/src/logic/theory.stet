@@ -50,6 +50,19 @@ pub spec fn is_only_completion(op: Operation, theory: Theory, given: [Fact]) -> 
   }
 }
 
+// If there's only one completion, then any completion is that one.
+pub proof fn is_the_only_one(op: Operation, only: Operation, theory: Theory, given: [Fact]) {
+  require is_only_completion(only, theory, given) and is_model(op, theory) and has_all(op, given)
+  claim is_only_completion(op, theory, given)
+
+  prove every fact: Fact { if op.has(fact) { only.has(fact) } } by {
+    other = Fact(fact.row, fact.column, only.times(fact.row, fact.column))
+    prove only.has(other)
+    prove follows(theory, given, other)
+    prove op.has(other)
+  }
+}
+
 pub fn is_completion(op: Operation, theory: Theory, given: [Fact]) -> Bool {
   claim result == (is_model(op, theory) and has_all(op, given))
 
