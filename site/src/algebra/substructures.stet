@@ -61,20 +61,26 @@ fn missing_product(op: Operation, members: [Element]) -> Element? {
 // `generators` is as short a list as will generate the members.
 pub data Substructure { members: List<Element>, generators: List<Element> }
 
-// Every closed subset but the empty one, smallest first. There can be 4,095 of them.
+type Subset = u16
+
+// Every closed subset but the empty one, smallest first. There can be 4,095 of them, in each of 200
+// listed tables, so here a subset is a number with a bit for each member.
 pub fn all_substructures(op: Operation) -> List<Substructure> {
+  products = products_within_subsets(op)
   var found: List<Substructure> = [Substructure { members: [], generators: [] }]
-  var seen = Set<List<Element>>()
+  var subsets: List<Subset> = [0], is_seen = List.filled(products.size, false)
 
   // Each is extended in the order it was found, so a subset is first reached by its fewest
   // generators.
   var next = 0
   while next < found.size {
     for a in 0..op.size {
-      if found[next].members.has(a) { continue }
-      members = generated_by(op, found[next].members + [a])
-      if seen.has(members) { continue }
-      seen.add(members)
+      var subset = subsets[next] | (Subset(1) << a)
+      while (products[subset] & ~subset) != 0 { subset |= products[subset] }
+      if is_seen[subset] { continue }
+      is_seen[subset] = true
+      subsets.push(subset)
+      members = elements(op.size).filter(b => is_in(subset, b))
       found.push(Substructure { members, generators: found[next].generators + [a] })
     }
 
@@ -83,6 +89,27 @@ pub fn all_substructures(op: Operation) -> List<Substructure> {
 
   found[1..].sorted_by(it => it.members.size)
 }
+
+// For each subset, the set of its members' products.
+fn products_within_subsets(op: Operation) -> List<Subset> {
+  var products: List<Subset> = [0]
+  for a in 0..op.size {
+    for earlier in 0..products.size {
+      var found = products[earlier] | (Subset(1) << op.times(a, a))
+      for b in 0..a {
+        if is_in(Subset(earlier), b) {
+          found |= (Subset(1) << op.times(a, b)) | (Subset(1) << op.times(b, a))
+        }
+      }
+
+      products.push(found)
+    }
+  }
+
+  products
+}
+
+fn is_in(subset: Subset, a: Element) -> Bool { ((subset >> a) & 1) == 1 }
 
 // Whether a subgroup's left and right cosets are the same.
 pub fn is_normal(op: Operation, members: [Element]) -> Bool {
