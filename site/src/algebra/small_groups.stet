@@ -8,6 +8,8 @@ import ./laws
 // `number` is the group's place among those of its size in GAP's SmallGroups library.
 pub data SmallGroup { name: Text, number: Int }
 
+pub fn SmallGroup.id(self, size: Int) -> Text { "SmallGroup({size}, {@number})" }
+
 pub fn identify(op: Operation) -> SmallGroup? {
   claim (result is not none) == laws.is_group(op)
 

@@ -74,7 +74,16 @@ pub fn Report.new(op: Operation) -> Report {
 pub fn Report.title(self) -> Text {
   claim if not laws.is_group(@op) { result == "{@kind.title} of order {@op.size}" }
 
-  @group?.name else "{@kind.title} of order {@op.size}"
+  title_from(@op.size, @kind, @group)
+}
+
+// The title that a table's report would have. A whole report is too slow to make for a list.
+pub fn title_of(op: Operation) -> Text {
+  title_from(op.size, kinds.kind_of(op), small_groups.identify(op))
+}
+
+fn title_from(size: Int, kind: Kind, group: SmallGroup?) -> Text {
+  group?.name else "{kind.title} of order {size}"
 }
 
 // Says what was checked to call it a group, or else why it isn't one.
@@ -101,7 +110,7 @@ pub fn Report.identity_in_words(self, names: Names) -> Text {
 pub fn Report.small_group_id(self) -> Text? {
   claim (result is not none) == laws.is_group(@op)
 
-  "SmallGroup({@op.size}, {(try @group).number})"
+  (try @group).id(@op.size)
 }
 
 // The whole table is its own largest substructure.
@@ -126,7 +135,13 @@ pub fn Report.is_normal(self, members: [Element]) -> Bool {
 pub fn Report.objection(self, names: Names, law: Law) -> Text? {
   claim (result is none) == laws.obeys(@op, law)
 
-  describe(names, @op, try checks.counterexample(@op, law))
+  objection_to(@op, names, law)
+}
+
+pub fn objection_to(op: Operation, names: Names, law: Law) -> Text? {
+  claim (result is none) == laws.obeys(op, law)
+
+  describe(names, op, try checks.counterexample(op, law))
 }
 
 fn describe(names: Names, op: Operation, found: Counterexample) -> Text {

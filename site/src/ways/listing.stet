@@ -83,6 +83,14 @@ pub fn Listing.ways(self) -> List<Operation> {
   @entries.map(entry => entry.table.op)
 }
 
+// Ends a search early. What it found stays.
+pub fn Listing.cut_short(edit self, is_by_hand: Bool) {
+  claim @question == old @question and identical(@entries, old @entries)
+  claim if old @progress != :searching { @progress == old @progress }
+
+  if @progress == :searching { @progress = if is_by_hand { :stopped } else { :gave_up } }
+}
+
 // Lists a renaming of this table, if one is a way and none is listed yet.
 fn Listing.consider(edit self, found: Operation) {
   require @progress == :searching and found.size == @question.theory.size
