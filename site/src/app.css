@@ -17,20 +17,20 @@
 
 .workbench {
   display: grid;
-  grid-template: "setup table reasoning" "report report report" / 17rem minmax(0, 1fr) minmax(20rem, 29%);
+  grid-template: "setup table reasoning" / 17rem minmax(0, 1fr) minmax(20rem, 29%);
   gap: 1.5rem 2rem;
   align-items: start;
 }
 
 @media (max-width: 70rem) {
   .workbench {
-    grid-template: "table reasoning" "setup setup" "report report" / minmax(0, 1fr) minmax(19rem, 40%);
+    grid-template: "table reasoning" "setup setup" / minmax(0, 1fr) minmax(19rem, 40%);
   }
 }
 
 @media (max-width: 46rem) {
   .workbench {
-    grid-template: "table" "reasoning" "setup" "report" / minmax(0, 1fr);
+    grid-template: "table" "reasoning" "setup" / minmax(0, 1fr);
   }
 }
 
@@ -60,6 +60,7 @@
   }
 }
 
-.report {
-  grid-area: report;
+.report,
+.list-area {
+  grid-column: 1 / -1;
 }

@@ -3,6 +3,7 @@ import widgets/toasts
 import widgets/tooltips
 import ./state/cursor
 import ./state/editor
+import ./state/lister
 import ./views/grid { Grid }
 import ./views/keypad { Keypad }
 import ./views/reasoning { Reasoning }
@@ -10,6 +11,7 @@ import ./views/results { Results }
 import ./views/setup { Setup }
 import ./views/status { Status }
 import ./views/toolbar { Toolbar }
+import ./views/ways { Ways }
 
 view Page() {
   <div
@@ -34,6 +36,11 @@ view Page() {
       <section class="reasoning card" aria-label="Reasoning"><Reasoning/></section>
       if editor.found.finished() is some(op) {
         <section class="report card" aria-label="Report"><Results op={op}/></section>
+      }
+      if lister.shown is some(listing) {
+        <section class="list-area card" aria-label="Ways to finish the table">
+          <Ways listing={listing}/>
+        </section>
       }
     </main>
     <dialog.ConfirmDialog/>

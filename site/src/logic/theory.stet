@@ -55,7 +55,9 @@ pub proof fn is_the_only_one(op: Operation, only: Operation, theory: Theory, giv
   require is_only_completion(only, theory, given) and is_model(op, theory) and has_all(op, given)
   claim is_only_completion(op, theory, given)
 
-  prove every fact: Fact { if op.has(fact) { only.has(fact) } } by {
+  prove every fact: Fact {
+    if op.has(fact) { only.has(fact) }
+  } by {
     other = Fact(fact.row, fact.column, only.times(fact.row, fact.column))
     prove only.has(other)
     prove follows(theory, given, other)

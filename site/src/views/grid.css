@@ -1,6 +1,6 @@
 .board {
   container-type: inline-size;
-  width: min(100%, calc((var(--size) + 1) * 4.9rem), max(27rem, 100vh - 19rem));
+  width: min(100%, calc((var(--size) + 1) * 4.9rem), max(27rem, 100vh - 20rem));
   margin-inline: auto;
 }
 

@@ -1,8 +1,9 @@
+/* There's room for both buttons, so that the table doesn't move as they come and go. */
 .progress {
   display: flex;
   gap: 0.75rem;
   align-items: center;
-  min-height: 3.75rem;
+  min-height: 5.1rem;
   padding: 0.4rem 0.75rem 0.4rem 1rem;
   border-radius: var(--radius);
   background: var(--secondary);
@@ -12,6 +13,15 @@
   display: grid;
   flex: 1;
   line-height: 1.35;
+}
+
+.offers {
+  display: grid;
+  gap: 0.25rem;
+}
+
+.offers button:not(.primary) {
+  background: var(--card);
 }
 
 b {
@@ -28,9 +38,9 @@ b {
   color: var(--destructive);
 }
 
-/* There's room for three lines, so that the table doesn't move under a finger when they wrap. */
-@media (max-width: 46rem) {
+/* Buttons are taller under a finger. */
+@media (pointer: coarse) {
   .progress {
-    min-height: 4.75rem;
+    min-height: 6.6rem;
   }
 }

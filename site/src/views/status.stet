@@ -4,7 +4,9 @@ import ../finishing
 import ../headline
 import ../state/cursor
 import ../state/editor
+import ../state/lister
 import ./results { report_id }
+import ./ways { ways_id }
 
 pub view Status() {
   live empty = editor.found.empty_cells().size
@@ -20,12 +22,23 @@ pub view Status() {
         <Icon name={icons.arrow_down}/>"See the report"
       </button>
     }
-    if @empty > 0 and not editor.found.completions.is_empty() {
-      <button class="primary" on.click={finish()}>
-        <Icon name={icons.dices}/>"Finish it for me"
-      </button>
+    if @empty > 0 and editor.status != :contradictory {
+      <div class="offers">
+        if not editor.found.completions.is_empty() {
+          <button class="primary" on.click={finish()}>
+            <Icon name={icons.dices}/>"Finish it for me"
+          </button>
+        }
+        <button on.click={list()}><Icon name={icons.layout_grid}/>"List the ways"</button>
+      </div>
     }
   </div>
+}
+
+fn list() {
+  lister.start()
+  Window.focus(ways_id)
+  Window.scroll_to(ways_id)
 }
 
 fn finish() {

@@ -88,7 +88,9 @@ pub fn Listing.cut_short(edit self, is_by_hand: Bool) {
   claim @question == old @question and identical(@entries, old @entries)
   claim if old @progress != :searching { @progress == old @progress }
 
-  if @progress == :searching { @progress = if is_by_hand { :stopped } else { :gave_up } }
+  if @progress == :searching {
+    @progress = if is_by_hand { :stopped } else { :gave_up }
+  }
 }
 
 // Lists a renaming of this table, if one is a way and none is listed yet.

@@ -1,0 +1,145 @@
+// The list of ways, on the page.
+import test_tabs { BrowserTab, becomes_true, css, open_tab, wait }
+import ./algebra/kinds { Kind }
+import ./algebra/operation { TableSize }
+import ./examples { Example }
+import ./page_helpers { open_empty, open_sheet, rows, type_at }
+
+with test_tabs
+
+fn open_kind(kind: Kind, size: TableSize) -> BrowserTab { open_empty(size, kinds.laws_of(kind)) }
+
+fn line(tab: BrowserTab) -> Text { tab.texts(css("#ways [role=status]")).first() else "no list" }
+
+fn settle(tab: BrowserTab) { expect becomes_true(10s, () => not tab.is_visible("Stop")) }
+
+fn list(tab: BrowserTab) {
+  tab.click("List the ways")
+  settle(tab)
+}
+
+fn ids(tab: BrowserTab) -> List<Text> { tab.texts(css(".way hgroup p")) }
+
+fn in_way(number: Int, selector: Str) -> Text { css(".way:nth-of-type({number}) {selector}") }
+
+fn rows_of(tab: BrowserTab, number: Int) -> List<Text> {
+  size = tab.count(in_way(number, "tbody tr"))
+  tab.texts(in_way(number, "td")).chunks(size).map(row => row.join(" "))
+}
+
+test "the list is offered just when there's an empty cell and no contradiction" {
+  (example, is_offered) =
+    each((Example.triangle, true), (Example.impossible, false), (Example.game, false))
+  expect open_sheet(example.sheet()).is_visible("List the ways") == is_offered
+}
+
+test "the groups of eight are listed in order, and keep the typed cells" {
+  set_time_limit(120s)
+  tab = open_kind(:group, 8)
+  list(tab)
+  expect line(tab) == "5 ways listed. These are all."
+  expect ids(tab) == [1, 2, 5, 3, 4].map(n => "SmallGroup(8, {n})")
+  expect tab.texts(in_way(5, "h3")) == ["Quaternion group Q₈"]
+  expect tab.texts(in_way(5, ".holding"))
+    == ["Holds: Associative, Identity, Inverses, Latin rows, Latin columns"]
+
+  type_at(tab, 1, 1, "b")
+  type_at(tab, 2, 2, "e")
+  list(tab)
+  expect ids(tab) == [1, 2, 3, 4].map(n => "SmallGroup(8, {n})")
+  expect tab.texts(css(".way tbody tr:nth-child(2) td:nth-of-type(2).typed"))
+    == ["b", "b", "b", "b"]
+  expect tab.texts(css(".way tbody tr:nth-child(3) td:nth-of-type(3).typed"))
+    == ["e", "e", "e", "e"]
+}
+
+test "with no laws, the first way is a group whose identity is a" {
+  tab = open_empty(2, [])
+  list(tab)
+  expect line(tab) == "10 ways listed. These are all."
+  type_at(tab, 0, 0, "a")
+  list(tab)
+  expect line(tab) == "7 ways listed. These are all."
+  expect tab.texts(css(".way h3"))[0] == "Cyclic group C₂"
+  expect rows_of(tab, 1) == ["a e", "e a"]
+}
+
+test "using a way finishes the table as that one, and is undone in one step" {
+  tab = open_kind(:group, 4)
+  type_at(tab, 1, 1, "e")
+  before = rows(tab)
+  list(tab)
+  expect tab.texts(css(".way h3")) == ["Cyclic group C₄", "Klein four-group C₂ × C₂"]
+  expect rows_of(tab, 1) == ["e a b c", "a e c b", "b c a e", "c b e a"] and rows(tab) == before
+
+  number = each(1, 2)
+  chosen = rows_of(tab, number)
+  tab.click(in_way(number, "button"))
+  expect rows(tab).map(row => row.replace("*", "")) == chosen and rows(tab)[1].starts_with("a e*")
+  expect line(tab) == "no list" and tab.is_visible(css("#report")) and tab.is_focused(css("#grid"))
+  tab.click("Undo")
+  expect rows(tab) == before and line(tab) == "no list"
+}
+
+test "listing changes nothing that's saved, and leaves nothing to undo" {
+  tab = open_kind(:group, 4)
+  list(tab)
+  expect tab.is_disabled("Undo") and tab.stored_keys(:unsent) == []
+  tab.reload()
+  expect line(tab) == "no list"
+}
+
+type Change = cell | size | law | implied_law | identity | undo | other_tab
+
+test "a change to the table removes the list, whether or not it's done, and for good" {
+  set_time_limit(120s)
+  tab = open_kind(:group, 4)
+  type_at(tab, 1, 1, "e")
+  tab.click("List the ways")
+  if each(true, false) { settle(tab) }
+  expect line(tab) != "no list"
+
+  change = each(Change.all)
+  match change {
+    :cell => type_at(tab, 2, 2, "e")
+    :size => tab.click("Add an element")
+    :law => tab.click("Commutative")
+    :implied_law => tab.click("Latin rows")
+    :identity => tab.type("Which element is the identity", "b")
+    :undo => tab.click("Undo")
+    :other_tab => open_tab("/").click("Clear table")
+  }
+
+  expect becomes_true(5ms, () => line(tab) == "no list")
+  if change != :other_tab {
+    tab.click(if change == :undo { "Redo" } else { "Undo" })
+  }
+
+  wait(30s)
+  expect line(tab) == "no list"
+}
+
+test "renaming only relabels the list" {
+  tab = open_kind(:monoid, 3)
+  list(tab)
+  (said, first) = (line(tab), rows_of(tab, 1))
+  expect first == ["e a b", "a b e", "b e a"]
+  tab.click("Rename")
+  tab.type("Names, in order, with spaces between", "0 1 2")
+  tab.click("Save names")
+  expect line(tab) == said and rows_of(tab, 1) == ["0 1 2", "1 2 0", "2 0 1"]
+}
+
+test "what a stopped search found stays" {
+  set_time_limit(120s)
+  tab = open_kind(:unital_quasigroup, 12)
+  tab.click("List the ways")
+  expect becomes_true(1s, () => tab.count(css(".way")) > 0)
+  count = tab.count(css(".way"))
+  expect line(tab).ends_with(" listed. Still searching…")
+  tab.click("Stop")
+  wait(30s)
+  expect line(tab)
+    == "{count.with_noun("way", "ways")} listed. You stopped the search, so there may be others."
+  expect tab.count(css(".way")) == count and tab.is_focused(css("#ways"))
+}

@@ -1,0 +1,110 @@
+/* It's tall even while it's empty, so that the page doesn't jump as a search begins. */
+.ways {
+  min-height: 80dvh;
+  align-content: start;
+  display: grid;
+  grid-template-columns: minmax(0, 1fr);
+  gap: 1rem;
+  outline: none;
+  scroll-margin-top: 2.5rem;
+}
+
+header {
+  display: flex;
+  flex-wrap: wrap;
+  gap: 0.5rem 0.75rem;
+  align-items: center;
+}
+
+header > div {
+  flex: 1 1 16rem;
+}
+
+h2,
+h3,
+p {
+  margin: 0;
+}
+
+/* A card is about as wide as its table needs, and never wider than the page. */
+ol {
+  --cell: max(1.9rem, var(--longest) * 0.7rem);
+  display: grid;
+  grid-template-columns: repeat(auto-fill, minmax(min(100%, max(14rem, (var(--size) + 2) * var(--cell))), 1fr));
+  gap: 1rem;
+  margin: 0;
+  padding: 0;
+  list-style: none;
+}
+
+.way {
+  container-type: inline-size;
+  display: flex;
+  flex-direction: column;
+  gap: 0.6rem;
+  margin: 0;
+  padding: 0.75rem;
+  border: 1px solid var(--border);
+  border-radius: var(--radius);
+  font-size: 0.9rem;
+}
+
+.way:focus-within {
+  border-color: var(--primary);
+}
+
+h2 {
+  font: 700 1.6rem / 1.3 var(--font-math);
+}
+
+h3 {
+  font-size: 1.15rem;
+}
+
+.way button {
+  margin-top: auto;
+}
+
+table {
+  --side: min(var(--cell), 100cqw / (var(--size) + 1));
+  width: calc((var(--size) + 1) * var(--side));
+  margin-inline: auto;
+  table-layout: fixed;
+  border-collapse: separate;
+  border-spacing: 1px;
+  font-family: var(--font-math);
+  font-size: min(1.05rem, var(--side) * 0.62, var(--side) * 1.5 / var(--longest));
+}
+
+tr {
+  background: none;
+}
+
+th,
+td {
+  height: min(1.9rem, var(--side));
+  padding: 0;
+  border: 0;
+  border-radius: 3px;
+  font-size: inherit;
+  line-height: 1;
+  text-align: center;
+  vertical-align: middle;
+  white-space: nowrap;
+}
+
+th {
+  color: var(--muted-foreground);
+  font-weight: 400;
+}
+
+td {
+  background: oklch(var(--tint) var(--hue));
+  color: oklch(var(--ink) var(--hue));
+}
+
+td.typed {
+  background: oklch(var(--solid) var(--hue));
+  color: white;
+  font-weight: 700;
+}

@@ -1,0 +1,90 @@
+// The list of ways to finish the table.
+import icons { Icon }
+import ../algebra/checks
+import ../algebra/laws { Law }
+import ../algebra/operation { Fact, Operation, elements }
+import ../algebra/small_groups
+import ../finishing
+import ../report/report
+import ../state/cursor
+import ../state/editor
+import ../state/lister
+import ../ways/listing { Listing }
+import ../ways/summary
+import ./tokens { hue_of }
+
+pub const ways_id = "ways"
+
+pub view Ways(listing: Listing) {
+  live ways = listing.ways()
+
+  <div class="ways" id={ways_id} tabindex="-1">
+    <header>
+      <div>
+        <h2>"Ways to finish the table"</h2>
+        <p role="status">{summary.line(listing)}</p>
+      </div>
+      if listing.progress == :searching {
+        <span class="spinner"></span>
+        <button on.click={lister.stop()}><Icon name={icons.square}/>"Stop"</button>
+      }
+    </header>
+    <ol style.--size="{editor.theory.size}" style.--longest="{editor.labels.longest()}">
+      for way in @ways key way.products { <Way op={way}/> }
+    </ol>
+  </div>
+}
+
+view Way(op: Operation) {
+  live title = report.title_of(op)
+  live holding = Law.all.filter(law => checks.holds(op, law))
+
+  <li class="way">
+    <hgroup>
+      <h3>{@title}</h3>
+      if small_groups.identify(op) is some(group) { <p>{group.id(op.size)}</p> }
+    </hgroup>
+    <Products op={op} title={@title}/>
+    <p class="holding">
+      if @holding.is_empty() {
+        "None of the eight laws holds."
+      } else {
+        <b>"Holds: "</b>
+        {@holding.map(law => Text(law.title)).join(", ")}
+      }
+    </p>
+    <button on.click={use(op)}>"Use this one"</button>
+  </li>
+}
+
+view Products(op: Operation, title: Str) {
+  <table aria-label={title}>
+    <thead>
+      <tr>
+        <th aria-label="Row times column">"·"</th>
+        for column in elements(op.size) { <th scope="col">{editor.labels.of(column)}</th> }
+      </tr>
+    </thead>
+    <tbody>
+      for row in elements(op.size) {
+        <tr>
+          <th scope="row">{editor.labels.of(row)}</th>
+          for column, product in op.row(row) key column {
+            <td
+              class.typed={editor.typed.has(Fact(row, column, product))}
+              style.--hue="{hue_of(product)}"
+            >
+              {editor.labels.of(product)}
+            </td>
+          }
+        </tr>
+      }
+    </tbody>
+  </table>
+}
+
+fn use(op: Operation) {
+  found = editor.found
+  editor.change(sheet => finishing.finish_as(edit sheet, found, op, editor.quick_effort))
+  Window.focus(cursor.grid_id)
+}
