@@ -1,8 +1,10 @@
 // The list of ways, on the page.
 import test_tabs { BrowserTab, becomes_true, css, open_tab, wait }
 import ./algebra/kinds { Kind }
+import ./algebra/laws { Law }
 import ./algebra/operation { TableSize }
 import ./examples { Example }
+import ./names
 import ./page_helpers { open_empty, open_sheet, rows, type_at }
 
 with test_tabs
@@ -15,6 +17,11 @@ fn settle(tab: BrowserTab) { expect becomes_true(10s, () => not tab.is_visible("
 
 fn list(tab: BrowserTab) {
   tab.click("List the ways")
+  settle(tab)
+}
+
+fn mark(tab: BrowserTab, law: Law) {
+  tab.click("{law.title} must fail")
   settle(tab)
 }
 
@@ -142,4 +149,77 @@ test "what a stopped search found stays" {
   expect line(tab)
     == "{count.with_noun("way", "ways")} listed. You stopped the search, so there may be others."
   expect tab.count(css(".way")) == count and tab.is_focused(css("#ways"))
+}
+
+test "a marked law fails in each way, and ticking it removes the mark for good" {
+  set_time_limit(240s)
+  tab = open_kind(:group, 12)
+  list(tab)
+  expect ids(tab) == [2, 5, 1, 3, 4].map(n => "SmallGroup(12, {n})")
+  expect Law.all.filter(law => not tab.is_disabled("{law.title} must fail"))
+    == [:commutative, :idempotent, :distributive]
+
+  mark(tab, :commutative)
+  expect line(tab) == "3 ways listed. These are all."
+  expect ids(tab) == [1, 3, 4].map(n => "SmallGroup(12, {n})")
+  for number in 1..=3 {
+    table = rows_of(tab, number).map(row => names.words_in(row))
+    (a, b) = operation.cells(12)
+        .map(it => (it.row, it.column))
+        .first_where(it => table[it.0][it.1] != table[it.1][it.0])
+      else panic("it's commutative")
+    (x, y) = (names.usual[a], names.usual[b])
+    expect tab.texts(in_way(number, ".failing"))
+      == ["Commutative fails: {x}·{y} = {table[a][b]}, but {y}·{x} = {table[b][a]}"]
+  }
+
+  tab.click("Commutative")
+  expect line(tab) == "no list"
+  list(tab)
+  expect ids(tab) == [2, 5].map(n => "SmallGroup(12, {n})")
+  tab.click("Undo")
+  tab.click("List the ways")
+  expect not tab.is_checked("Commutative must fail")
+}
+
+test "a mark goes when its law becomes implied, and other marks stay until a reload" {
+  tab = open_empty(2, [])
+  list(tab)
+  for law in [Law.identity, :idempotent] { mark(tab, law) }
+
+  // Of the ten, three are idempotent, and the only other that has an identity is the group.
+  expect line(tab) == "6 ways listed. These are all."
+  expect tab.count(css(".failing")) == 12 and tab.is_disabled("Undo")
+
+  for _ in 0..2 { tab.click("Inverses") }
+  list(tab)
+  expect not tab.is_checked("Identity must fail") and tab.is_checked("Idempotent must fail")
+  expect line(tab) == "7 ways listed. These are all."
+  mark(tab, :idempotent)
+  expect line(tab) == "10 ways listed. These are all."
+
+  mark(tab, :commutative)
+  tab.reload()
+  list(tab)
+  expect line(tab) == "10 ways listed. These are all."
+}
+
+test "an empty list leaves the status line alone" {
+  tab = open_kind(:unital_quasigroup, 4)
+  before = tab.texts(css(".progress"))
+  list(tab)
+  mark(tab, :associative)
+  expect line(tab) == "0 ways listed. There are none." and tab.count(css(".way")) == 0
+  expect tab.texts(css(".progress")) == before
+}
+
+test "a mark in the middle of a search starts it again, and keeps nothing that it had found" {
+  set_time_limit(120s)
+  tab = open_kind(:semigroup, 4)
+  tab.click("List the ways")
+  expect becomes_true(1s, () => tab.count(css(".way")) > 0) and tab.is_visible("Stop")
+  tab.click("Commutative must fail")
+  expect line(tab) == "0 ways listed. Still searching…"
+  mark(tab, :identity)
+  expect line(tab) == "114 ways listed. These are all."
 }

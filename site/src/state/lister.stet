@@ -1,5 +1,6 @@
 // The list of ways to finish the table, and the search that fills it. Nothing here is saved.
 import worker
+import ../algebra/laws { Law }
 import ../ways/listing { Census, Listing, usual_effort }
 import ../ways/question { Question }
 import ./editor
@@ -11,16 +12,21 @@ const time_limit = 28s
 const portion = 10_000
 
 var latest: Listing? = none
+var marks = List<Law>()
 
-live question = Question(editor.theory, editor.typed, [])
+// The laws that must fail.
+pub live marked = @marks.filter(law => not editor.theory.requires(law))
+
+live question = Question(editor.theory, editor.typed, @marked)
 
 // A list is never shown beside a table that it isn't about.
 pub live shown: Listing? = if @latest is some(it) and it.question == @question { it } else { none }
 
-// It's dropped as well as hidden, so that undoing the change doesn't bring it back.
-task drop_stale_list {
+// Lists and marks are dropped as well as hidden, so that undoing a change doesn't bring them back.
+task drop_what_is_stale {
   restart on @question
 
+  @marks = @marked
   if @shown is none {
     search.stop()
     @latest = none
@@ -31,6 +37,12 @@ pub fn start() {
   @latest = Listing(@question)
   search(@question)
   give_up_in_time()
+}
+
+pub fn mark(law: Law, must_fail: Bool) {
+  @marks.retain(other => other != law)
+  if must_fail { @marks.push(law) }
+  start()
 }
 
 pub fn stop() { cut_short(is_by_hand: true) }

@@ -26,6 +26,23 @@ p {
   margin: 0;
 }
 
+fieldset {
+  margin: 0;
+  padding: 0;
+  border: 0;
+}
+
+.marks {
+  display: grid;
+  grid-template-columns: repeat(auto-fill, minmax(8.5rem, 1fr));
+  gap: 0 0.5rem;
+}
+
+.marks label {
+  padding-block: 0.4rem;
+  white-space: nowrap;
+}
+
 /* A card is about as wide as its table needs, and never wider than the page. */
 ol {
   --cell: max(1.9rem, var(--longest) * 0.7rem);

@@ -29,13 +29,34 @@ pub view Ways(listing: Listing) {
         <button on.click={lister.stop()}><Icon name={icons.square}/>"Stop"</button>
       }
     </header>
+    <Marks/>
     <ol style.--size="{editor.theory.size}" style.--longest="{editor.labels.longest()}">
-      for way in @ways key way.products { <Way op={way}/> }
+      for way in @ways key way.products { <Way op={way} must_fail={listing.question.must_fail}/> }
     </ol>
   </div>
 }
 
-view Way(op: Operation) {
+view Marks() {
+  <fieldset>
+    <legend class="caption">"Must fail"</legend>
+    <div class="marks">
+      for law in Law.all {
+        <label class.muted={editor.theory.requires(law)}>
+          <input
+            type="checkbox"
+            aria-label="{law.title} must fail"
+            disabled={editor.theory.requires(law)}
+            checked={lister.marked.has(law)}
+            on.change={lister.mark(law, checked)}
+          />
+          {law.title}
+        </label>
+      }
+    </div>
+  </fieldset>
+}
+
+view Way(op: Operation, must_fail: [Law]) {
   live title = report.title_of(op)
   live holding = Law.all.filter(law => checks.holds(op, law))
 
@@ -53,6 +74,11 @@ view Way(op: Operation) {
         {@holding.map(law => Text(law.title)).join(", ")}
       }
     </p>
+    for law in must_fail {
+      if report.objection_to(op, editor.labels, law) is some(reason) {
+        <p class="failing"><b>"{law.title} fails: "</b><span class="math">{reason}</span></p>
+      }
+    }
     <button on.click={use(op)}>"Use this one"</button>
   </li>
 }
