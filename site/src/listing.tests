@@ -1,5 +1,6 @@
 // The list of ways, on the page.
-import test_tabs { BrowserTab, becomes_true, css, open_tab, wait }
+import json { Json }
+import test_tabs { BrowserTab, becomes_true, css, open_tab, role, wait }
 import ./algebra/kinds { Kind }
 import ./algebra/laws { Law }
 import ./algebra/operation { TableSize }
@@ -222,4 +223,61 @@ test "a mark in the middle of a search starts it again, and keeps nothing that i
   expect line(tab) == "0 ways listed. Still searching…"
   mark(tab, :identity)
   expect line(tab) == "114 ways listed. These are all."
+}
+
+data Structure is Json { name: Text, is_group: Bool, elements: List<Text>, table: List<List<Int>> }
+data Copied is Json { complete: Bool, must_fail: List<Text>, structures: List<Structure> }
+
+fn copy_text(tab: BrowserTab) -> Text {
+  tab.click("Copy the list")
+  wait(15ms)
+  tab.copied() else panic("nothing was copied")
+}
+
+fn copy_list(tab: BrowserTab) -> Copied { json.decode<Copied>(copy_text(tab)) }
+
+test "the copy has the marks and each listed table, in order" {
+  tab = open_kind(:unital_quasigroup, 5)
+  list(tab)
+  mark(tab, :associative)
+  copied = copy_list(tab)
+  expect copied.complete and copied.must_fail == ["associative"] and copied.structures.size == 5
+  for at, it in copied.structures {
+    expect not it.is_group and [it.name] == tab.texts(in_way(at + 1, "h3"))
+    expect it.table.map(row => row.map(a => it.elements[a]).join(" ")) == rows_of(tab, at + 1)
+  }
+
+  tab.click("Remove the last element")
+  list(tab)
+  expect copy_list(tab) == Copied { complete: true, must_fail: ["associative"], structures: [] }
+  for law in [Law.distributive, :inverses] { mark(tab, law) }
+  expect copy_list(tab).must_fail == ["associative", "inverses", "distributive"]
+}
+
+test "a copy isn't complete if there are more, or the search is running or was stopped" {
+  set_time_limit(240s)
+  tab = open_kind(:monoid, 5)
+  list(tab)
+  expect line(tab) == "200 ways listed. There are more than 200." and tab.count(css(".way")) == 200
+  expect copy_list(tab) is Copied { complete: false, structures, .. } and structures.size == 200
+
+  tab.click("Commutative must fail")
+  expect not copy_list(tab).complete
+  tab.click("Stop")
+  expect not copy_list(tab).complete
+  list(tab)
+  expect line(tab) == "150 ways listed. These are all." and copy_list(tab).complete
+}
+
+test "a copied structure is the report that the table gets when it's used" {
+  set_time_limit(120s)
+  tab = open_kind(:group, 4)
+  type_at(tab, 1, 1, "e")
+  list(tab)
+  copied = json.parse(copy_text(tab))
+  tab.click(in_way(1, "button"))
+  tab.click(role(:tab, "JSON"))
+  tab.click("Copy code")
+  expect json.decode<json.Tree>(tab.copied() else "")
+    == copied.at("structures").decode<List<json.Tree>>()[0]
 }

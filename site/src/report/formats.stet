@@ -4,6 +4,7 @@ import ../algebra/checks
 import ../algebra/laws { Law }
 import ../algebra/operation { Element, Operation, elements }
 import ../names { Names }
+import ../ways/listing { Listing }
 import ./report { Report }
 
 pub table Format | title: Str | file: Str {
@@ -26,6 +27,19 @@ pub fn write(format: Format, report: Report, names: Names) -> Text {
       + as_record(report, names, :python)
     :gap => as_gap(report, names)
   }
+}
+
+// A list of ways, as JSON.
+pub fn write_list(listing: Listing, names: Names) -> Text {
+  marked = listing.question.must_fail.map(law => json.quote(law.name))
+  reports = listing.ways().map(way => write(:json, Report(way), names))
+  fields = [
+    field("complete", "{listing.progress == :all_found}"),
+    field("must_fail", "[{marked.join(", ")}]"),
+    field("structures", if reports.is_empty() { "[]" } else { block("[", reports, "]") }),
+  ]
+
+  block("\{", fields, "}")
 }
 
 fn as_text(report: Report, names: Names) -> Text {

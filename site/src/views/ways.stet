@@ -1,10 +1,14 @@
 // The list of ways to finish the table.
 import icons { Icon }
+import worker
+import widgets/toasts
 import ../algebra/checks
 import ../algebra/laws { Law }
 import ../algebra/operation { Fact, Operation, elements }
 import ../algebra/small_groups
 import ../finishing
+import ../names { Names }
+import ../report/formats
 import ../report/report
 import ../state/cursor
 import ../state/editor
@@ -28,12 +32,44 @@ pub view Ways(listing: Listing) {
         <span class="spinner"></span>
         <button on.click={lister.stop()}><Icon name={icons.square}/>"Stop"</button>
       }
+      <CopyButton listing={listing}/>
     </header>
     <Marks/>
     <ol style.--size="{editor.theory.size}" style.--longest="{editor.labels.longest()}">
       for way in @ways key way.products { <Way op={way} must_fail={listing.question.must_fail}/> }
     </ol>
   </div>
+}
+
+data Written { listing: Listing, names: Names, text: Text }
+
+view CopyButton(listing: Listing) {
+  // A long list takes seconds to write, and by then a browser may no longer take the press as
+  // leave to copy. So the text is kept for the next press.
+  var refused: Written? = none
+
+  action copy_list() {
+    skip if running
+
+    (asked, names) = (listing, editor.labels)
+    text = if @refused is some(it) and it.listing == asked and it.names == names {
+      it.text
+    } else {
+      (await worker.run(() => formats.write_list(asked, names))) else formats.write_list(asked, names)
+    }
+
+    if await Clipboard.write(text) {
+      @refused = none
+      toasts.show("Copied {asked.ways().size.with_noun("way", "ways")}.", kind: :success)
+    } else {
+      @refused = Written { listing: asked, names, text }
+      toasts.show("The browser wouldn't copy the list. Try once more.", kind: :error)
+    }
+  }
+
+  <button aria-busy={copy_list.running} on.click={copy_list()}>
+    <Icon name={icons.clipboard_copy}/>"Copy the list"
+  </button>
 }
 
 view Marks() {
