@@ -281,3 +281,39 @@ test "a copied structure is the report that the table gets when it's used" {
   expect json.decode<json.Tree>(tab.copied() else "")
     == copied.at("structures").decode<List<json.Tree>>()[0]
 }
+
+test "the list is browsed and used by keys alone" {
+  tab = open_kind(:semigroup, 2)
+  tab.press_in("List the ways", "enter")
+  settle(tab)
+  expect tab.is_focused(css("#ways"))
+
+  // Copy the list and seven marks come before the five ways.
+  for _ in 0..9 { tab.press("tab") }
+  for (key, number) in [
+    ("up", 1), ("down", 2), ("right", 3), ("end", 5), ("down", 5), ("left", 4), ("alt+left", 4),
+    ("home", 1), ("tab", 2),
+  ] {
+    tab.press(key)
+    expect tab.is_focused(in_way(number, "button"))
+  }
+
+  chosen = rows_of(tab, 2)
+  tab.press("enter")
+  expect rows(tab).map(row => row.replace("*", "")) == chosen
+}
+
+test "the largest tables and their counterexamples fit a phone" {
+  set_time_limit(240s)
+  var sheet = Example.clock.sheet()
+  sheet.clear_all()
+  sheet.rename(sheet.labels.map(name => name.pad_start(names.max_length, fill: 'x')))
+  tab = open_sheet(sheet)
+  tab.resize(360, 740)
+  tab.click("List the ways")
+  mark(tab, :distributive)
+  expect tab.count(css(".failing")) == 5 and not tab.overflows_horizontally(css("html"))
+  for number in 1..=5 {
+    expect not tab.overflows_horizontally(css(".way:nth-of-type({number})"))
+  }
+}

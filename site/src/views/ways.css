@@ -43,6 +43,16 @@ fieldset {
   white-space: nowrap;
 }
 
+.hint {
+  font-size: 0.82rem;
+}
+
+@media (hover: none) {
+  .hint {
+    display: none;
+  }
+}
+
 /* A card is about as wide as its table needs, and never wider than the page. */
 ol {
   --cell: max(1.9rem, var(--longest) * 0.7rem);
@@ -55,6 +65,7 @@ ol {
 }
 
 .way {
+  position: relative;
   container-type: inline-size;
   display: flex;
   flex-direction: column;
@@ -64,10 +75,16 @@ ol {
   border: 1px solid var(--border);
   border-radius: var(--radius);
   font-size: 0.9rem;
+  scroll-margin-block: 1rem;
 }
 
 .way:focus-within {
   border-color: var(--primary);
+}
+
+.place {
+  position: absolute;
+  inset: 0.9rem 0.75rem auto auto;
 }
 
 h2 {
@@ -75,6 +92,7 @@ h2 {
 }
 
 h3 {
+  padding-right: 1.75rem;
   font-size: 1.15rem;
 }
 

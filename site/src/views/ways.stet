@@ -1,6 +1,7 @@
 // The list of ways to finish the table.
 import icons { Icon }
 import worker
+import widgets/list_keys
 import widgets/toasts
 import ../algebra/checks
 import ../algebra/laws { Law }
@@ -35,10 +36,32 @@ pub view Ways(listing: Listing) {
       <CopyButton listing={listing}/>
     </header>
     <Marks/>
+    if @ways.size > 1 {
+      <p class="hint muted">
+        "The arrow keys, " <kbd>"Home"</kbd> " and " <kbd>"End"</kbd> " go from one way's button to another."
+      </p>
+    }
     <ol style.--size="{editor.theory.size}" style.--longest="{editor.labels.longest()}">
-      for way in @ways key way.products { <Way op={way} must_fail={listing.question.must_fail}/> }
+      for at, way in @ways key way.products {
+        <Way
+          op={way}
+          at={at}
+          must_fail={listing.question.must_fail}
+          on.key={if move_from(at, @ways.size, value) { value.prevent_default() }}
+        />
+      }
     </ol>
   </div>
+}
+
+// Returns whether the key meant anything.
+fn move_from(at: Size, count: Size, key: KeyEvent) -> Bool {
+  if key.alt or key.ctrl or key.meta { return false }
+  move = list_keys.move_for(key.key, :column) else list_keys.move_for(key.key, :row) else return false
+  next = list_keys.item_after(move, at, count, :stop, _ => true) else return false
+  Window.focus("use-way-{next}")
+  Window.scroll_into_view("way-{next}")
+  true
 }
 
 data Written { listing: Listing, names: Names, text: Text }
@@ -92,12 +115,13 @@ view Marks() {
   </fieldset>
 }
 
-view Way(op: Operation, must_fail: [Law]) {
+view Way(op: Operation, at: Size, must_fail: [Law], on.key: KeyEvent) {
   live title = report.title_of(op)
   live holding = Law.all.filter(law => checks.holds(op, law))
 
-  <li class="way">
-    <hgroup>
+  <li class="way" id="way-{at}">
+    <small class="place muted" aria-hidden="true">"{at + 1}"</small>
+    <hgroup id="title-of-way-{at}">
       <h3>{@title}</h3>
       if small_groups.identify(op) is some(group) { <p>{group.id(op.size)}</p> }
     </hgroup>
@@ -115,7 +139,7 @@ view Way(op: Operation, must_fail: [Law]) {
         <p class="failing"><b>"{law.title} fails: "</b><span class="math">{reason}</span></p>
       }
     }
-    <button on.click={use(op)}>"Use this one"</button>
+    <button id="use-way-{at}" aria-describedby="title-of-way-{at}" on.click={use(op)} on.keydown={on.key(event)}>"Use this one"</button>
   </li>
 }
 
