@@ -66,7 +66,6 @@ ol {
 
 .way {
   position: relative;
-  container-type: inline-size;
   display: flex;
   flex-direction: column;
   gap: 0.6rem;
@@ -76,6 +75,11 @@ ol {
   border-radius: var(--radius);
   font-size: 0.9rem;
   scroll-margin-block: 1rem;
+}
+
+/* A long list can have 30,000 cells, so those that are out of sight aren't laid out. */
+.way:nth-child(n + 13) .products {
+  content-visibility: auto;
 }
 
 .way:focus-within {
@@ -100,10 +104,17 @@ h3 {
   margin-top: auto;
 }
 
-table {
-  --side: min(var(--cell), 100cqw / (var(--size) + 1));
+.products {
+  --side: min(var(--cell), (100vw - 5.5rem) / (var(--size) + 1));
+  --height: min(1.9rem, var(--side));
   width: calc((var(--size) + 1) * var(--side));
+  height: calc((var(--size) + 1) * (var(--height) + 1px) + 1px);
   margin-inline: auto;
+}
+
+table {
+  width: 100%;
+  margin: 0;
   table-layout: fixed;
   border-collapse: separate;
   border-spacing: 1px;
@@ -117,7 +128,7 @@ tr {
 
 th,
 td {
-  height: min(1.9rem, var(--side));
+  height: var(--height);
   padding: 0;
   border: 0;
   border-radius: 3px;

@@ -38,7 +38,11 @@ pub view Ways(listing: Listing) {
     <Marks/>
     if @ways.size > 1 {
       <p class="hint muted">
-        "The arrow keys, " <kbd>"Home"</kbd> " and " <kbd>"End"</kbd> " go from one way's button to another."
+        "The arrow keys, "
+        <kbd>"Home"</kbd>
+        " and "
+        <kbd>"End"</kbd>
+        " go from one way's button to another."
       </p>
     }
     <ol style.--size="{editor.theory.size}" style.--longest="{editor.labels.longest()}">
@@ -57,7 +61,8 @@ pub view Ways(listing: Listing) {
 // Returns whether the key meant anything.
 fn move_from(at: Size, count: Size, key: KeyEvent) -> Bool {
   if key.alt or key.ctrl or key.meta { return false }
-  move = list_keys.move_for(key.key, :column) else list_keys.move_for(key.key, :row) else return false
+  move =
+    list_keys.move_for(key.key, :column) else list_keys.move_for(key.key, :row) else return false
   next = list_keys.item_after(move, at, count, :stop, _ => true) else return false
   Window.focus("use-way-{next}")
   Window.scroll_into_view("way-{next}")
@@ -78,7 +83,8 @@ view CopyButton(listing: Listing) {
     text = if @refused is some(it) and it.listing == asked and it.names == names {
       it.text
     } else {
-      (await worker.run(() => formats.write_list(asked, names))) else formats.write_list(asked, names)
+      (await worker.run(() => formats.write_list(asked, names)))
+        else formats.write_list(asked, names)
     }
 
     if await Clipboard.write(text) {
@@ -125,7 +131,7 @@ view Way(op: Operation, at: Size, must_fail: [Law], on.key: KeyEvent) {
       <h3>{@title}</h3>
       if small_groups.identify(op) is some(group) { <p>{group.id(op.size)}</p> }
     </hgroup>
-    <Products op={op} title={@title}/>
+    <div class="products"><Products op={op} title={@title}/></div>
     <p class="holding">
       if @holding.is_empty() {
         "None of the eight laws holds."
@@ -139,7 +145,14 @@ view Way(op: Operation, at: Size, must_fail: [Law], on.key: KeyEvent) {
         <p class="failing"><b>"{law.title} fails: "</b><span class="math">{reason}</span></p>
       }
     }
-    <button id="use-way-{at}" aria-describedby="title-of-way-{at}" on.click={use(op)} on.keydown={on.key(event)}>"Use this one"</button>
+    <button
+      id="use-way-{at}"
+      aria-describedby="title-of-way-{at}"
+      on.click={use(op)}
+      on.keydown={on.key(event)}
+    >
+      "Use this one"
+    </button>
   </li>
 }
 

@@ -15,6 +15,9 @@ part proofs/listing
 
 pub const max_listed = 200
 
+// The page would pause if it had to draw many more large tables in one go.
+const max_added_at_once = 10
+
 // The walk has this much effort to itself, and then takes turns with the scout.
 const head_start = 20_000
 const effort_per_sortie = 1000
@@ -191,8 +194,8 @@ pub fn Census.new(take listing: Listing, effort: Int) -> Census {
 pub fn Census.advance(edit self, portion: Int) {
   claim @listing.question == old @listing.question and @listing.limit == old @listing.limit
 
-  until = @spent() + portion
-  while @listing.progress == :searching and @spent() < until {
+  (until, enough) = (@spent() + portion, @listing.entries.size + max_added_at_once)
+  while @listing.progress == :searching and @spent() < until and @listing.entries.size < enough {
     if @walk.is_over() {
       @listing.progress = :all_found
     } else if @spent() >= @effort {

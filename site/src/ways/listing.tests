@@ -156,7 +156,7 @@ test "groups that are renamed to fit typed cells are those that a plain walk fin
     .map(it => Fact(it.row, it.column, rng.below(size)))
   question = Question(theory, typed, [])
   var plain = Census { listing: Listing(question), walk: Walk(theory, typed), effort: plenty }
-  plain.advance(plenty)
+  while plain.listing.progress == :searching { plain.advance(plenty) }
   expect numbers(answer(question)) == numbers(plain.listing)
 }
 

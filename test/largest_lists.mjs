@@ -1,0 +1,176 @@
+#!/usr/bin/env node
+// Runs the largest lists in the built site, in Chromium and by a real clock. A page test's clock
+// stands still while the search works, so only this can show that it ends in time.
+import assert from "node:assert/strict";
+import { spawn } from "node:child_process";
+import fs from "node:fs";
+import http from "node:http";
+import os from "node:os";
+import path from "node:path";
+import { setTimeout as sleep } from "node:timers/promises";
+
+const types = { ".html": "text/html", ".js": "text/javascript", ".css": "text/css" };
+const server = http.createServer((request, response) => {
+  const file = path.join(process.env.SITE, request.url === "/" ? "index.html" : request.url);
+  if (!fs.existsSync(file)) return response.writeHead(404).end();
+  response.writeHead(200, { "content-type": types[path.extname(file)] ?? "text/plain" });
+  response.end(fs.readFileSync(file));
+});
+await new Promise((resolve) => server.listen(0, "127.0.0.1", resolve));
+
+const profile = fs.mkdtempSync(path.join(os.tmpdir(), "largest-lists-"));
+const browser = spawn(
+  process.env.CHROME_PATH ?? "chromium",
+  ["--headless", "--no-sandbox", "--remote-debugging-pipe", `--user-data-dir=${profile}`],
+  { stdio: ["ignore", "ignore", "ignore", "pipe", "pipe"] },
+);
+
+const waiting = [];
+let unread = "";
+browser.stdio[4].setEncoding("utf8").on("data", (chunk) => {
+  const messages = (unread + chunk).split("\0");
+  unread = messages.pop();
+  for (const message of messages.map((it) => JSON.parse(it))) waiting[message.id]?.(message);
+});
+
+async function send(method, params = {}, sessionId) {
+  const { error, result } = await new Promise((resolve) => {
+    const id = waiting.push(resolve) - 1;
+    browser.stdio[3].write(JSON.stringify({ id, method, params, sessionId }) + "\0");
+  });
+  assert.equal(error, undefined);
+  return result;
+}
+
+// Opens a table in a browser profile of its own. `setup` runs before the page does.
+async function open(size, ticked, { typed = [], setup = "" } = {}) {
+  const { browserContextId } = await send("Target.createBrowserContext");
+  const { targetId } = await send("Target.createTarget", { url: "about:blank", browserContextId });
+  const { sessionId } = await send("Target.attachToTarget", { targetId, flatten: true });
+  const sheet = { labels: [..."eabcdfghijkm"].slice(0, size), theory: { size, ticked }, typed };
+  const source = `
+    localStorage.sheet = ${JSON.stringify(JSON.stringify(sheet))};
+    navigator.clipboard.writeText = async (text) => { window.copied = text };
+    window.longestPause = 0;
+    new PerformanceObserver((it) => it.getEntries().forEach(({ duration }) => {
+      longestPause = Math.max(longestPause, duration);
+    })).observe({ type: "long-animation-frame" });
+    ${setup}`;
+  await send("Page.enable", {}, sessionId);
+  await send("Page.addScriptToEvaluateOnNewDocument", { source }, sessionId);
+  await send("Page.navigate", { url: `http://127.0.0.1:${server.address().port}/` }, sessionId);
+
+  const tab = {
+    async get(expression) {
+      const answer = await send("Runtime.evaluate", { expression, returnByValue: true }, sessionId);
+      assert.equal(answer.exceptionDetails, undefined);
+      return answer.result.value;
+    },
+    async until(seconds, expression) {
+      const start = Date.now();
+      for (let isDone = false; !isDone; await sleep(20)) {
+        isDone = await tab.get(expression);
+        assert(Date.now() - start < seconds * 1000, `It took over ${seconds} s: ${expression}`);
+      }
+    },
+    click: (label) =>
+      tab.get(`[...document.querySelectorAll("button, input")]
+        .find((it) => (it.ariaLabel ?? it.textContent) == "${label}").click()`),
+
+    // Presses a control that starts a search, and returns the line once that has ended.
+    async search(label, seconds) {
+      const line = `document.querySelector("#ways [role=status]").textContent`;
+      const start = Date.now();
+      await tab.get("longestPause = 0");
+      await tab.click(label);
+      await tab.until(seconds, `!${line}.includes("Still searching")`);
+      const [said, took] = [await tab.get(line), Date.now() - start];
+      await sleep(200);
+      const pause = Math.round(await tab.get("longestPause"));
+      console.log(`${size} ${ticked}: ${said} It took ${took} ms, and paused the page for ${pause}.`);
+      assert(pause < 2500);
+      return said;
+    },
+    close: () => send("Target.disposeBrowserContext", { browserContextId }),
+  };
+  await tab.until(20, `document.querySelector("#grid") != null`);
+  await sleep(200);
+  return tab;
+}
+
+const list = "List the ways";
+const full = "200 ways listed. There are more than 200.";
+const gaveUp = "0 ways listed. The search gave up, so there may be others.";
+
+async function groups() {
+  const typed = [[1, 2, 3], [4, 5, 6], [7, 8, 9], [10, 11, 1]]
+    .map(([row, column, product]) => ({ row, column, product }));
+  const tab = await open(12, ["associative", "identity", "inverses"], { typed });
+  assert.equal(await tab.search(list, 10), "5 ways listed. These are all.");
+  await tab.close();
+}
+
+async function monoids() {
+  const tab = await open(5, ["associative", "identity"]);
+  assert.equal(await tab.search(list, 10), full);
+  assert.equal(await tab.search("Commutative must fail", 10), "150 ways listed. These are all.");
+  await tab.close();
+}
+
+// These have so many closed subsets that their copy comes to about nine megabytes.
+async function semigroups() {
+  const tab = await open(12, ["associative"]);
+  await tab.click(list);
+  assert.equal(await tab.search("Commutative must fail", 30), full);
+
+  // A copy that's refused is kept, and needs no worker the second time.
+  await tab.get(`var write = navigator.clipboard.writeText;
+    navigator.clipboard.writeText = () => Promise.reject(new DOMException("", "NotAllowedError"))`);
+  const start = Date.now();
+  await tab.click("Copy the list");
+  await tab.until(30, `document.querySelector(".toast")?.textContent.includes("Try once more")`);
+  console.log(`  Writing the copy took ${Date.now() - start} ms.`);
+  await tab.get(`navigator.clipboard.writeText = write;
+    var post = Worker.prototype.postMessage;
+    Worker.prototype.postMessage = () => {}`);
+  await tab.click("Copy the list");
+  await tab.until(10, "window.copied != null");
+  assert.deepEqual(
+    await tab.get(`(({ complete, must_fail, structures }) =>
+      [complete, must_fail, structures.filter((it) => !it.laws.commutative).length])(JSON.parse(copied))`),
+    [false, ["commutative"], 200],
+  );
+
+  // A cell that's typed in the middle of a search ends it.
+  await tab.get("Worker.prototype.postMessage = post");
+  await tab.click(list);
+  await tab.until(30, `document.querySelectorAll(".way").length >= 10`);
+  await tab.click("Enter a");
+  await sleep(2000);
+  assert.equal(await tab.get(`document.querySelector("#ways")`), null);
+  await tab.close();
+}
+
+// There's no such table, but showing that takes a counting argument.
+async function hopeless() {
+  const tab = await open(12, ["commutative", "latin_rows", "idempotent"]);
+  assert.equal(await tab.search(list, 30), gaveUp);
+  await tab.close();
+}
+
+// A worker that never answers is the slowest device there could be.
+async function stuck() {
+  const tab = await open(3, [], { setup: "Worker.prototype.postMessage = () => {}" });
+  assert.equal(await tab.search(list, 30), gaveUp);
+  await tab.close();
+}
+
+try {
+  await Promise.all([stuck(), groups().then(monoids).then(semigroups).then(hopeless)]);
+} finally {
+  const closed = new Promise((resolve) => browser.on("close", resolve));
+  browser.kill();
+  await closed;
+  server.close();
+  fs.rmSync(profile, { recursive: true, force: true, maxRetries: 5 });
+}
