@@ -72,8 +72,8 @@ fn move_from(at: Size, count: Size, key: KeyEvent) -> Bool {
 data Written { listing: Listing, names: Names, text: Text }
 
 view CopyButton(listing: Listing) {
-  // A long list takes seconds to write, and by then a browser may no longer take the press as
-  // leave to copy. So the text is kept for the next press.
+  // A browser only copies soon after a press, and a long list can take seconds to write. So text
+  // that's refused is kept for the next press.
   var refused: Written? = none
 
   action copy_list() {

@@ -2,12 +2,12 @@
 import ../algebra/checks
 import ../algebra/kinds
 import ../algebra/laws { Law }
-import ./matching { Colored }
 import ../algebra/operation { Fact, Operation, TableSize }
 import ../algebra/renaming { are_same, same_both_ways, same_if_equal, same_in_turn, same_laws }
 import ../algebra/small_groups
 import ../logic/theory { has_all, is_completion }
 import ../search/scouting
+import ./matching { Colored }
 import ./question { Question }
 import ./walk { Walk }
 
@@ -175,8 +175,8 @@ pub type Census { pub readonly listing: Listing, walk: Walk, effort: Int, scoute
     }
   }
 
-// This lasts five to twenty seconds in a browser. It isn't a time, so that a search gives up at the
-// same place whenever it's run.
+// This lasts about ten seconds in a browser. It isn't a time, so that a search gives up at the same
+// place whenever it's run.
 pub fn usual_effort(size: TableSize) -> Int { 12_000_000 / size }
 
 pub fn Census.new(take listing: Listing, effort: Int) -> Census {
