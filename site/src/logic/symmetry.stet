@@ -67,5 +67,4 @@ pub proof fn swap_stays_impossible(theory: Theory, swap: Swap, facts: [Fact], op
 
   // The swapped table is a model too, so it lacks one of the impossible facts.
   swap_keeps_model(theory, swap, op)
-  prove not has_all(swap.operation(op), facts)
 }

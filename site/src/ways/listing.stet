@@ -120,7 +120,6 @@ fn Listing.consider(edit self, found: Operation) {
     panic("the search finished a table wrongly")
   }
 
-  prove is_missing(@question, @entries, way)
   @add(way)
 }
 
@@ -157,10 +156,6 @@ fn fitted(question: Question, found: Operation) -> Operation? {
   if question.theory.requires(:identity) {
     e = question.theory.identity
     wanted += operation.elements(found.size).map(a => Fact(e, a, a))
-  }
-
-  prove every op: Operation {
-    if question.has_way(op) { has_all(op, wanted) }
   }
 
   matching.renamed_to_have(found, wanted)

@@ -51,11 +51,7 @@ pub fn renamed_to_have(op: Operation, facts: [Fact]) -> Operation? {
   }
 
   goal = Goal { facts, into: op, before: plain, after: plain }
-  found = goal.search(Partial {}) else {
-    proof met_by_any_with_the_facts(goal)
-    return none
-  }
-
+  found = try goal.search(Partial {})
   found.reversed().operation(op)
 }
 

@@ -118,6 +118,7 @@ fn parts_of(theory: Theory, known: [Fact], choice: Choice, start: Mark) -> List<
   cells = cells_of(known)
   var kept = List<Element>()
   for option in 0..theory.size {
+    // Each option so far is kept, or has a twin that is.
     invariant every earlier in 0..option {
       any it in kept { stands_for(theory, known, choice, it, earlier) }
     }
@@ -185,10 +186,6 @@ fn table_of(theory: Theory, facts: [Fact]) -> Operation {
   }
 
   table = Operation { size: theory.size, products }
-  prove every a in 0..theory.size {
-    every b in 0..theory.size { shows(cells, Fact(a, b, table.times(a, b))) }
-  }
-
   proof full_table_is_alone(theory, facts, table)
   table
 }

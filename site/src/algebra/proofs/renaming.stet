@@ -83,6 +83,8 @@ pub proof fn keeps_laws(renaming: Renaming, op: Operation, renamed: Operation) {
   turns_back(renaming, op, renamed)
   prove every law: Law { laws.obeys(op, law) == laws.obeys(renamed, law) } by {
     if laws.obeys(op, law) { keeps_law(renaming, op, renamed, law) }
+
+    // A law that's broken stays broken, or renaming back would mend it.
     if laws.obeys(renamed, law) { keeps_law(renaming.reversed(), renamed, op, law) }
   }
 }
@@ -126,9 +128,6 @@ proof fn keeps_inverses(renaming: Renaming, op: Operation, renamed: Operation, e
 
   prove every a in 0..op.size { laws.has_inverse(renamed, a, renaming.to[e]) } by {
     prove laws.has_inverse(op, renaming.from[a], e)
-    prove every b in 0..op.size {
-      renamed.times(a, renaming.to[b]) == renaming.to[op.times(renaming.from[a], b)]
-    }
   }
 }
 
@@ -141,9 +140,6 @@ proof fn keeps_latin_rows(renaming: Renaming, op: Operation, renamed: Operation)
     every product in 0..op.size { laws.is_once_in_row(renamed, a, product) }
   } by {
     prove laws.is_once_in_row(op, renaming.from[a], renaming.from[product])
-    prove every b in 0..op.size {
-      renamed.times(a, renaming.to[b]) == renaming.to[op.times(renaming.from[a], b)]
-    }
   }
 }
 

@@ -5,6 +5,7 @@ pub proof fn keeps_colors(renaming: Renaming, op: Operation, renamed: Operation)
   require renaming.turns(op, renamed)
   claim keeps(renaming, colors_of(op), colors_of(renamed))
 
+  // There's one step for each round of refining.
   keeps_refined(renaming, op, renamed, plain, plain)
   keeps_refined(renaming, op, renamed, refined(op, plain), refined(renamed, plain))
 }

@@ -34,14 +34,6 @@ proof fn all_or_none_alike(found: Operation) {
   }
 
   prove every op: Operation {
-    every other: Operation {
-      if are_same(found, op) and are_same(op, other) { are_same(found, other) }
-    }
-  } by {
-    same_in_turn(found, op, other)
-  }
-
-  prove every op: Operation {
     if are_same(op, found) {
       every law: Law { laws.obeys(op, law) == laws.obeys(found, law) }
     }

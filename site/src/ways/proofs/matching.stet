@@ -35,17 +35,6 @@ proof fn met_by_just_the_renamings(goal: Goal, op: Operation) {
   }
 }
 
-proof fn met_by_any_with_the_facts(goal: Goal) {
-  require goal.before == plain and goal.after == plain
-  claim every other: Operation {
-    every renaming: Renaming {
-      if renaming.turns(other, goal.into) and has_all(other, goal.facts) {
-        goal.is_met_by(renaming)
-      }
-    }
-  }
-}
-
 proof fn alike_does_as_well(
   goal: Goal,
   partial: Partial,
@@ -58,7 +47,6 @@ proof fn alike_does_as_well(
   claim if goal.can_send(partial, a, other) { goal.can_send(partial, a, one) }
 
   swap = Swap { one, other }.renaming(goal.into.size)
-  prove swap.turns(goal.into, goal.into)
   prove every renaming: Renaming {
     if goal.is_met_by(renaming) and partial.leads_to(renaming) and renaming.to[a] == other {
       goal.can_send(partial, a, one)
@@ -66,6 +54,5 @@ proof fn alike_does_as_well(
   } by {
     swapped = renaming.then(swap)
     prove goal.fits_facts(swapped)
-    prove goal.is_met_by(swapped) and partial.leads_to(swapped) and swapped.to[a] == one
   }
 }

@@ -93,15 +93,4 @@ proof fn full_table_is_alone(theory: Theory, facts: [Fact], table: Operation) {
   claim every op: Operation {
     if has_completion_like(theory, facts, op) { are_same(op, table) }
   }
-
-  prove every op: Operation {
-    every twin: Operation {
-      if is_model(twin, theory) and has_all(twin, facts) and are_same(op, twin) {
-        are_same(op, table)
-      }
-    }
-  } by {
-    same_if_equal(twin, table)
-    same_in_turn(op, twin, table)
-  }
 }
