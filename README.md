@@ -1,6 +1,6 @@
 # Group Table Editor
 
-An operation table of up to twelve elements, for making small algebraic examples that can be trusted. Type a few products and tick some laws. The page fills the cells that they force, shows the reasoning for each, and explains any contradiction. A finished table gets a report of its identity, inverses, orders and substructures, to copy out as text, JSON, Python or GAP.
+An operation table of up to twelve elements, for making small algebraic examples that can be trusted. Type a few products and tick some laws. The page fills the cells that they force, shows the reasoning for each, and explains any contradiction. A finished table gets a report of its identity, inverses, orders and substructures, to copy out as text, JSON, Python or GAP. An unfinished one can list the different ways to finish it.
 
 It's written in Stet, whose pages are experimental, and has only been tried in Chromium. There's no server, and the table is saved in the browser.
 
@@ -14,7 +14,7 @@ It's written in Stet, whose pages are experimental, and has only been tried in C
 - Select a cell, and type an element's name or press it on the keypad. Row x, column y holds x·y. Delete clears the cell, Space goes to the next one, and Enter to the next empty one. A name that begins another, as 1 begins 10, goes in when you leave the cell. Ctrl+Z undoes any change to the table.
 - Select a forced cell to see why it's forced, or an empty one to see what can go there.
 - **Finish it for me** picks one of the ways to finish the table, and types enough cells to force it.
-- **List the ways** lists the different ways to finish the table, up to 200. Beside the list, mark any laws that must fail. **Use this one** finishes the table as that entry, and **Copy the list** gives JSON with `complete`, `must_fail` and each entry's report in `structures`.
+- **List the ways** lists the different ways to finish the table, up to 200. Beside the list, mark any laws that must fail. The arrow keys, Home and End go from one entry's button to another. **Use this one** finishes the table as that entry, and **Copy the list** gives JSON with `complete`, `must_fail` and each entry's report in `structures`.
 - **Examples** replaces the table, and asks first if you've changed it.
 - To check a table that you already have, set the size and the names, and paste its rows without their headings. They can come from a spreadsheet, plain text or a JSON list, and hold names, never positions. A dot or a blank skips a cell.
 
@@ -31,7 +31,7 @@ Only the typed cells, the names and the laws are stored. After each change, a se
 
 ### Proved
 
-A *completion* is a finished table that has the typed products and obeys the ticked laws. The proofs rest on the definitions in algebra/operation.stet, algebra/laws.stet and logic/theory.stet. They're about calls that return, so they don't rule out an error or an endless search, and they stop before the page draws anything.
+A *completion* is a finished table that has the typed products and obeys the ticked laws. The proofs rest on the definitions in algebra/operation.stet, algebra/laws.stet, algebra/renaming.stet, logic/theory.stet and ways/question.stet. They're about calls that return, so they don't rule out an error or an endless search, and they stop before the page draws anything.
 
 - A deduced product is in every completion. Even during a contradiction, its reasoning has passed the checker, starting from the typed cells alone (findings.stet). That the page asks again after each edit is only tested.
 - Clearing a cell removes that typed product and no other. Changing the laws, the identity or the names removes none (sheet.stet).
@@ -43,15 +43,18 @@ A *completion* is a finished table that has the typed products and obeys the tic
 - Each of the eight laws gets a counterexample exactly when it fails, and the elements in that counterexample do break it (algebra/checks.stet).
 - The report has the right identity and center, and for each element the right inverses, order and generated subset (report/report.stet).
 - A product is called possible only if some completion has it, and ruled out only if none does (prospects.stet).
-- **Finish it for me** keeps every typed cell, the names and the laws (finishing.stet).
+- **Finish it for me** and **Use this one** keep every typed cell, the names and the laws. After **Use this one**, that entry is the only completion (finishing.stet).
+- Every listed way is a completion that breaks each marked law, and no two are the same up to renaming. That holds during the search too, and after it's cut short (ways/listing.stet).
+- The list's line ends "These are all" or "There are none" only if every way is a renaming of a listed one. It says that there are more only if the list is full and there's a way that isn't in it (ways/listing.stet, ways/summary.stet). That a search ever gets that far is only tested.
 
 ### Checked on every call
 
-These hold because the code checks the search's answer, and gives an error if it's wrong. The checks are proved, and the rules above about deductions, contradictions and finishing rest on them. That they never fail is only tested.
+These hold because the code checks the search's answer, and gives an error if it's wrong. The checks are proved, and the rules above about deductions, contradictions, finishing and listing rest on them. That they never fail is only tested.
 
 - Each deduction, contradiction and ruled-out product comes with a valid argument about particular elements, and each table that the search finishes is a completion.
 - A full table gets either a report or a contradiction.
-- If a completion is known, **Finish it for me** leaves a complete table.
+- If a completion is known, **Finish it for me** leaves a complete table, and so does **Use this one**.
+- Each step and dead end in the search for the list passes the same checker, and each table is checked to be a completion before it's listed.
 
 ### Only tested
 
@@ -60,13 +63,14 @@ These hold because the code checks the search's answer, and gives an error if it
 - **That the search finds the forced cells and the contradictions.** It's compared with brute force on drawn tables of three to six, and has to settle thousands more of four to six without giving up. From seven to twelve, what it finds is only tested on known structures (findings.tests, examples.tests).
 - **The words of an explanation,** and which steps are listed for one cell. On drawn tables of every size, a test parses each sentence, down through nested cases, and checks it against the products shown before it. The report's objections are checked likewise. A few rare sentences only have fixed examples (wording.tests, proofreading.tests, report/report.tests).
 - **The exports.** All four are read back and compared with plain answers, on drawn tables and on the seven groups that aren't commutative, with their identity moved. That covers the list of substructures, their generators and the normal subgroups too (report/reading_back.tests). Two Python exports are also run in Python (test/python_export.py).
+- **The list's order, its limit of 200, its copy and its speed.** Lists are compared with brute force on drawn tables of up to three, and with known counts up to twelve (ways/listing.tests). The marks, the entries, the copy and when the list goes are read back from the page (listing.tests). The largest lists are timed in Chromium (test/largest_lists.mjs).
 - **Reading a paste, and the rule for names.** Drawn blocks with blanks are written in seven layouts and read back (pasting.tests, names.tests).
 - **Some names and the diagram:** the names of the 24 groups, which kind is given when neither of two is a special case of the other, and which substructures are joined.
 - **All that the page draws and does.** After each of a run of random edits to a table of three, its cells, its blame and whether it has a report are compared with brute force (editing.tests). Nested cases are unfolded and compared line by line (unfolding.tests). After every event in a page test, the findings have to be those of the current table (state/editor.stet). Saving is tested across reloads and tabs (saving.tests), and a killed browser was only tried by hand.
 
 ## Limits
 
-- **A search can give up, and says so when it does.** The one for forced cells does on a monoid of twelve with just i·a = k, k·c = c and m·f = e, after about a second. The one for the list ends within thirty seconds. Neither can be asked to go on for longer.
+- **A search can give up, and says so when it does.** The one for forced cells does on a monoid of twelve with just i·a = k, k·c = c and m·f = e, after about a second. The one for the list gives up after about ten seconds' work, or after 28 seconds on a slow device. It does so on large tables where a marked law can't fail, such as a semilattice of twelve with Self-distributive marked. Neither can be asked to go on for longer.
 - **Names in Hebrew or Arabic are allowed,** but the browser draws a product of two of them from right to left, so x·y can look like y·x. The grid and the exports' numbers aren't affected.
 - **A paste holds names, never positions.** So if the names are 1 and 0, in that order, the JSON export's table pastes back as a different one.
 - **One table is saved.** All tabs share it, and Undo lasts only until a reload or another tab's edit. A save that can't be read gives way to a default without a word, though its text is kept in the browser.
@@ -82,25 +86,27 @@ These hold because the code checks the search's answer, and gives an error if it
 - **An element's order** is the size of the closed subset that it generates. That's the usual order in a group, and still makes sense elsewhere. An inverse has to work from both sides.
 - **A substructure** is a subset that's closed and isn't empty. In a monoid, it needn't have the identity.
 - **Removing the last element** clears the typed cells that mention it. If it was the identity, the first element becomes that.
-- **The list of ways** is sorted by kind, then by SmallGroup number, and then in the order found. It goes at any change to the typed cells, size, laws or identity, and undoing that change doesn't bring it back.
+- **The list of ways** is sorted by kind, then by SmallGroup number, and then in the order found. If there are more than 200, it has the first 200 that were found, which can be much alike, and needn't include the kinds that would sort first. It goes at any change to the typed cells, size, laws or identity, and undoing that change doesn't bring it back.
 - **A mark** outlasts the list, until its law is ticked or shown as implied, or the page is reloaded.
 - **A name** has up to five characters, and has to show. Two names can't differ only by invisible characters, or by how an accent is encoded. Letters that look alike in different alphabets are allowed.
 
 ## The code
 
-Apart from one script in test/, it's all in site/src, where each file's tests are beside it and the page tests are at the top.
+Apart from two scripts in test/, it's all in site/src, where each file's tests are beside it and the page tests are at the top.
 
 | | |
 |-|-|
-| algebra/ | Finished tables: the laws, their checks, kinds and substructures |
+| algebra/ | Finished tables: the laws, their checks, kinds, substructures and renamings |
 | logic/ | Arguments, and the proved checker |
 | search/ | The search that writes the arguments |
 | findings.stet, prospects.stet, finishing.stet | Where the search's answers are checked |
+| ways/ | The list of ways: the walk through all completions, and telling renamings apart |
 | headline.stet, wording.stet | The words of the status line and the explanations |
 | report/ | The report, its diagram's layout and its exports |
 | state/, views/ | The page |
 
-The page uses Stet's look, icons, dialog, menus, tabs, toasts, tooltips, shortcuts, undo and code view, and its data table for the report's elements. Two parts were left:
+The page uses Stet's look, icons, dialog, menus, tabs, toasts, tooltips, shortcuts, list keys, undo and code view, and its data table for the report's elements. These parts were left:
 
 - **The data table's grid,** for the operation table. It edits a scrolling list of records with fixed fields, where this is a square whose columns come and go. The operation table does use its cursor moves and clipboard reader.
 - **The tree view,** for arguments by cases. Its rows are labels to select, where these are sentences and numbered steps to read.
+- **The data table and long lists,** for the ways. Each way is a square of products, and their cards fill several columns, where a long list can only have one.
