@@ -19,7 +19,7 @@ pub fn Swap.is_allowed(self, theory: Theory) -> Bool {
   @one < theory.size and @other < theory.size and not moves_identity
 }
 
-pub spec fn Swap.turns(self, op: Operation, into: Operation) -> Bool {
+spec fn Swap.turns(self, op: Operation, into: Operation) -> Bool {
   @one < op.size and @other < op.size and into.size == op.size and every a in 0..op.size {
     every b in 0..op.size {
       into.times(a, b) == @element(op.times(@element(a), @element(b)))

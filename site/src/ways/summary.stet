@@ -2,6 +2,8 @@
 import ./listing { Listing }
 
 pub fn line(listing: Listing) -> Text {
+  claim result.ends_with(" listed. {outlook(listing)}")
+
   "{listing.ways().size.with_noun("way", "ways")} listed. {outlook(listing)}"
 }
 
