@@ -15,6 +15,7 @@ It's written in Stet, whose pages are experimental, and has only been tried in C
 - Select a forced cell to see why it's forced, or an empty one to see what can go there.
 - **Finish it for me** picks one of the ways to finish the table, and types enough cells to force it.
 - **List the ways** lists the different ways to finish the table, up to 200. Beside the list, mark any laws that must fail. The arrow keys, Home and End go from one entry's button to another. **Use this one** finishes the table as that entry, and **Copy the list** gives JSON with `complete`, `must_fail` and each entry's report in `structures`.
+- **Go on typing to narrow the list.** Entries that have the new products stay as they are, and the others leave at once. That goes for any change that only adds typed products, even a paste, an Undo or another tab's.
 - **Examples** replaces the table, and asks first if you've changed it.
 - To check a table that you already have, set the size and the names, and paste its rows without their headings. They can come from a spreadsheet, plain text or a JSON list, and hold names, never positions. A dot or a blank skips a cell.
 
@@ -26,6 +27,8 @@ It's written in Stet, whose pages are experimental, and has only been tried in C
 4. Every listed way has the typed products, obeys the ticked laws and breaks each marked one.
 5. No two listed ways are the same up to renaming, even by one that moves typed cells or the identity.
 6. When the page says that these are all the ways, or that there are none, no way is missing.
+7. Typing a product never loses or redraws an entry that has it, so long as the list stays.
+8. No table in the list lacks a typed product, even for a moment.
 
 Only the typed cells, the names and the laws are stored. After each change, a search works everything else out afresh, and writes down an argument for each thing that it finds. The search isn't proved. Its arguments are checked on every call, by a checker that is, and one that failed would give an error in place of a wrong table.
 
@@ -70,7 +73,9 @@ These hold because the code checks the search's answer, and gives an error if it
 
 ## Limits
 
-- **A search can give up, and says so when it does.** The one for forced cells does on a monoid of twelve with just i·a = k, k·c = c and m·f = e, after about a second. The one for the list gives up after about ten seconds' work, or after 28 seconds on a slow device. It does so on large tables where a marked law can't fail, such as a semilattice of twelve with Self-distributive marked. Neither can be asked to go on for longer.
+- **A search can give up, and says so when it does.** The one for forced cells does on a monoid of twelve with just i·a = k, k·c = c and m·f = e, after about a second. The one for the list gives up after about ten seconds' work, or after 28 seconds on a slow device. Neither can be asked to go on for longer.
+- **Where a marked law can never fail,** the list for a large table says that the search gave up, and not that there are none. An example is a semilattice of twelve with Self-distributive marked.
+- **Past 200 ways,** the list has the first 200 that were found. They can be much alike, and needn't include the kinds that would sort first.
 - **Names in Hebrew or Arabic are allowed,** but the browser draws a product of two of them from right to left, so x·y can look like y·x. The grid and the exports' numbers aren't affected.
 - **A paste holds names, never positions.** So if the names are 1 and 0, in that order, the JSON export's table pastes back as a different one.
 - **One table is saved.** All tabs share it, and Undo lasts only until a reload or another tab's edit. A save that can't be read gives way to a default without a word, though its text is kept in the browser.
@@ -86,7 +91,8 @@ These hold because the code checks the search's answer, and gives an error if it
 - **An element's order** is the size of the closed subset that it generates. That's the usual order in a group, and still makes sense elsewhere. An inverse has to work from both sides.
 - **A substructure** is a subset that's closed and isn't empty. In a monoid, it needn't have the identity.
 - **Removing the last element** clears the typed cells that mention it. If it was the identity, the first element becomes that.
-- **The list of ways** is sorted by kind, then by SmallGroup number, and then in the order found. If there are more than 200, it has the first 200 that were found, which can be much alike, and needn't include the kinds that would sort first. It goes at any change to the typed cells, size, laws or identity, and undoing that change doesn't bring it back.
+- **The list of ways** is sorted by kind, then by SmallGroup number, and then in the order found. It goes when a typed cell is cleared or replaced, when the size, laws or identity change, and when typing completes the table or leads to a contradiction, even one that only the deeper search finds. Undoing that change doesn't bring it back.
+- **A narrowed list is filled up again,** unless you stopped its search. A table that left can come back under a renaming that has the new products, after the others of its kind and number. If the list had more than 200 or had given up, the search starts over for the new table, with a new allowance of work and time. So a narrowed list can differ from a fresh one in its order, in how its tables are drawn, and in which 200 it has.
 - **A mark** outlasts the list, until its law is ticked or shown as implied, or the page is reloaded.
 - **A name** has up to five characters, and has to show. Two names can't differ only by invisible characters, or by how an accent is encoded. Letters that look alike in different alphabets are allowed.
 
