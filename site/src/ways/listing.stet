@@ -96,6 +96,30 @@ pub fn Listing.cut_short(edit self, is_by_hand: Bool) {
   }
 }
 
+// The list for a table that has gained typed products, or none if it has changed in another way. A
+// table that leaves may have a renaming that fits, so the search usually has to go on.
+pub fn Listing.narrowed(self, question: Question) -> Listing? {
+  claim (result is not none) == question.only_adds_to(@question)
+  claim if result is some(it) { it.question == question and it.limit == @limit }
+  claim if result is some(it) {
+    it.ways() == @ways().filter(way => question.typed.all(fact => way.has(fact)))
+  }
+
+  claim if result is some(it) { (it.progress == :stopped) == (@progress == :stopped) }
+  claim if result is some(it) and @progress == :searching { it.progress == :searching }
+
+  if question == @question { return self }
+  if not question.only_adds_to(@question) { return none }
+  entries = @entries.filter(entry => question.typed.all(fact => entry.table.op.has(fact)))
+  progress: Progress = match @progress {
+    :stopped => :stopped
+    :all_found if entries.size == @entries.size => :all_found
+    else => :searching
+  }
+
+  Listing { question, limit: @limit, progress, entries, misfits: @misfits }
+}
+
 // Lists a renaming of this table, if one is a way and none is listed yet.
 fn Listing.consider(edit self, found: Operation) {
   require @progress == :searching and found.size == @question.theory.size

@@ -5,6 +5,7 @@ import ../algebra/operation { TableSize, elements }
 import ../brute_force { all_completions, shape_of }
 import ../drawn
 import ../logic/theory { Theory }
+import ../sheet { Sheet }
 
 type Tiny = Int where 1 <= it <= 3
 
@@ -12,7 +13,11 @@ type Tiny = Int where 1 <= it <= 3
 const plenty = usual_effort(operation.max_size)
 
 fn answer(question: Question, limit: Size = max_listed, effort: Int = plenty) -> Listing {
-  var census = Census(Listing(question, limit: limit), effort)
+  settled(Listing(question, limit: limit), effort: effort)
+}
+
+fn settled(listing: Listing, effort: Int = plenty) -> Listing {
+  var census = Census(listing, effort)
   while census.listing.progress == :searching { census.advance(1000) }
   census.listing
 }
@@ -133,11 +138,15 @@ test "the list is what brute force gives, in order" (seed: u64, size: Tiny, limi
   var rng = random.new(seed)
   sheet = drawn.sparse_sheet(edit rng, size)
   marked = Law.all.filter(law => not sheet.theory.requires(law) and rng.chance(0.2))
+  listing = answer(Question(sheet.theory, sheet.typed, marked), limit: limit)
+  expect_as_brute_force(listing, sheet, marked, limit)
+}
+
+fn expect_as_brute_force(listing: Listing, sheet: Sheet, marked: [Law], limit: Size) {
   right =
     all_completions(sheet.theory, sheet.typed).filter(op => not marked.any(law => obeys(op, law)))
   count = Set.of(right.map(shape_of)).size
 
-  listing = answer(Question(sheet.theory, sheet.typed, marked), limit: limit)
   ways = listing.ways()
   expect listing.progress == if count > limit { :more_found } else { :all_found }
   expect ways.size == min(count, limit) and Set.of(ways.map(shape_of)).size == ways.size
@@ -169,4 +178,86 @@ test "the list doesn't depend on the order of typing, or on how the effort is sh
   while census.listing.progress == :searching { census.advance(7) }
   expect census.scouted > 0
   expect census.listing == answer(Question(theory, typed, [:commutative, :identity]), limit: 20)
+}
+
+fn after_typing(listing: Listing, added: [Fact]) -> Listing {
+  Question { theory, typed, must_fail } = listing.question
+  listing.narrowed(Question(theory, typed + added, must_fail)) else panic("the list went")
+}
+
+test "a list is only narrowed by a change that adds products and does nothing else" {
+  listing = ask(:monoid, 3, typed: [Fact(1, 1, 1)], marked: [:commutative])
+  more = after_typing(listing, [Fact(2, 2, 2)]).question
+  expect listing.narrowed(listing.question) == listing
+  other = each(
+    Question { ..more, typed: [Fact(2, 2, 2)] },
+    Question { ..more, typed: [Fact(1, 1, 0), Fact(2, 2, 2)] },
+    Question { ..more, must_fail: [] },
+    Question { ..more, must_fail: [:commutative, :idempotent] },
+    Question { ..more, theory: Theory { ..more.theory, size: 4 } },
+    Question { ..more, theory: Theory { ..more.theory, identity: 1 } },
+    Question { ..more, theory: Theory { ..more.theory, ticked: [:associative] } },
+  )
+  expect listing.narrowed(other) is none
+}
+
+test "a table that leaves the list comes back renamed, if that gives it the new product" {
+  listing = ask(:group, 4)
+  expect all_of(listing).size == 2
+
+  // Each of a, b and c is the element of order two in some renaming of the cyclic group.
+  x = each(1, 2, 3)
+  expect numbers(settled(after_typing(listing, [Fact(x, x, 0)]))) == [1, 2]
+}
+
+test "a list that has all the ways and loses none needs no search" {
+  listing = ask(:group, 4)
+  expect all_of(after_typing(listing, [Fact(0, 1, 1)])) == listing.ways()
+}
+
+test "a list that had more, or gave up, is searched again for the new table" {
+  question = ask(:monoid, 3).question
+  listing = each(answer(question, limit: 3), answer(question, effort: 0))
+  expect listing.progress is :more_found | :gave_up
+  expect all_of(settled(after_typing(listing, [Fact(2, 2, 1)]))).size == 3
+}
+
+test "a list that was stopped only loses tables" {
+  var census = Census(Listing(ask(:semigroup, 3).question), plenty)
+  census.advance(plenty)
+  var listing = copy census.listing
+  listing.cut_short(true)
+  kept = listing.ways().filter(op => op.has(Fact(2, 2, 0)))
+  expect 0 < kept.size < listing.ways().size
+
+  later = settled(after_typing(listing, [Fact(2, 2, 0)]))
+  expect later.progress == :stopped and later.ways() == kept
+}
+
+test "a list that's narrowed at any point keeps its entries, and ends as brute force does" (
+  seed: u64,
+  size: Tiny,
+  limit: u8,
+) {
+  set_time_limit(120s)
+  var rng = random.new(seed)
+  var sheet = drawn.sparse_sheet(edit rng, size)
+  marked = Law.all.filter(law => not sheet.theory.requires(law) and rng.chance(0.1))
+  var listing = Listing(Question(sheet.theory, sheet.typed, marked), limit: limit)
+  for cell in rng.sample(operation.cells(size), min(3, size * size)) {
+    if sheet.typed_at(cell) is not none { continue }
+    var census = Census(listing, plenty)
+    census.advance(rng.below(20))
+    listing = if rng.chance(0.5) { settled(census.listing) } else { census.listing }
+
+    fact = rng.choice(listing.ways())?.fact_at(cell) else Fact(cell.row, cell.column, 0)
+    sheet.enter(fact)
+    kept = listing.ways().filter(op => op.has(fact))
+    listing = after_typing(listing, [fact])
+    expect listing.ways() == kept
+
+    ended = settled(listing)
+    expect ended.ways().filter(op => kept.has(op)) == kept
+    expect_as_brute_force(ended, sheet, marked, limit)
+  }
 }

@@ -26,3 +26,14 @@ pub spec fn Question.has_way(self, op: Operation) -> Bool {
     and has_all(op, @typed)
     and every law in @must_fail { not laws.obeys(op, law) }
 }
+
+// Whether this asks the same as an earlier question, apart from any products that were added.
+pub fn Question.only_adds_to(self, earlier: Question) -> Bool {
+  claim every op: Operation {
+    if result and @has_way(op) { earlier.has_way(op) }
+  }
+
+  @theory == earlier.theory
+    and @must_fail == earlier.must_fail
+    and earlier.typed.all(fact => @typed.has(fact))
+}
