@@ -71,6 +71,17 @@ pub fn Operation.fact_at(self, cell: Cell) -> Fact {
   Fact(cell.row, cell.column, @times(cell.row, cell.column))
 }
 
+pub fn Operation.facts(self) -> List<Fact> {
+  claim every fact: Fact { result.has(fact) == @has(fact) }
+
+  all = cells(@size)
+  prove every fact: Fact {
+    if @has(fact) { all.has(fact.cell()) and @fact_at(fact.cell()) == fact }
+  }
+
+  all.map(cell => @fact_at(cell))
+}
+
 pub fn Operation.row(self, row: Element) -> List<Element> {
   List.filled_by(@size, column => @times(row, column))
 }

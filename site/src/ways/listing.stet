@@ -5,7 +5,7 @@ import ../algebra/laws { Law }
 import ../algebra/operation { Fact, Operation, TableSize }
 import ../algebra/renaming { are_same, same_both_ways, same_if_equal, same_in_turn, same_laws }
 import ../algebra/small_groups
-import ../logic/theory { has_all, is_completion }
+import ../logic/theory { has_all, is_completion, is_model }
 import ../search/scouting
 import ./matching { Colored }
 import ./question { Question }
@@ -34,6 +34,8 @@ pub type Listing {
   entries: List<Entry> = [],
   // Tables that no renaming fits to the typed cells. That can be slow to find out.
   misfits: List<Colored> = [],
+  // All the ways that there were before the list was narrowed, if it had found them all.
+  candidates: List<Operation>? = none,
 }
   claim every entry in @entries { @question.has_way(entry.table.op) }
   // No two entries are the same up to renaming.
@@ -48,6 +50,16 @@ pub type Listing {
     @entries.size == @limit and any op: Operation { is_missing(@question, @entries, op) }
   }
   claim every misfit in @misfits { is_no_way(@question, misfit.op) }
+  claim if @candidates is some(tables) { covers(@question, tables) }
+
+// Whether each way is a renaming of one of these tables.
+spec fn covers(question: Question, tables: [Operation]) -> Bool {
+  every op: Operation {
+    if question.has_way(op) {
+      any table in tables { is_model(table, question.theory) and are_same(op, table) }
+    }
+  }
+}
 
 spec fn is_no_way(question: Question, found: Operation) -> Bool {
   every op: Operation { not (question.has_way(op) and are_same(op, found)) }
@@ -117,7 +129,8 @@ pub fn Listing.narrowed(self, question: Question) -> Listing? {
     else => :searching
   }
 
-  Listing { question, limit: @limit, progress, entries, misfits: @misfits }
+  candidates = if @progress == :all_found { some(@ways()) } else { @candidates }
+  Listing { question, limit: @limit, progress, entries, misfits: @misfits, candidates }
 }
 
 // Lists a renaming of this table, if one is a way and none is listed yet.
@@ -186,12 +199,23 @@ fn fitted(question: Question, found: Operation) -> Operation? {
 }
 
 // A listing, and the search that's filling it.
-pub type Census { pub readonly listing: Listing, walk: Walk, effort: Int, scouted: Int = 0 }
+pub type Census {
+  pub readonly listing: Listing,
+  walk: Walk,
+  // Goes through just the candidates, and takes over if the walk outlasts its head start. It
+  // doesn't go first, since a nearly full table is much quicker to walk than to rename.
+  shortcut: Walk? = none,
+  effort: Int,
+  scouted: Int = 0,
+}
   // Each way that isn't listed yet is still ahead of the walk.
   claim every op: Operation {
     if @listing.progress == :searching and is_missing(@listing.question, @listing.entries, op) {
       @walk.will_reach(op)
     }
+  }
+  claim every op: Operation {
+    if @shortcut is some(it) and @listing.question.has_way(op) { it.will_reach(op) }
   }
 
 // This lasts about ten seconds in a browser. It isn't a time, so that a search gives up at the same
@@ -206,7 +230,9 @@ pub fn Census.new(take listing: Listing, effort: Int) -> Census {
   // Groups are few, but typed cells spoil the symmetry that makes them quick to go through. So
   // they're found without those, and renamed to fit.
   is_group = [Law.associative, :latin_rows, :latin_columns].all(law => theory.requires(law))
-  Census { walk: Walk(theory, if is_group { [] } else { typed }), listing, effort }
+  walk = Walk(theory, if is_group { [] } else { typed })
+  shortcut = listing.candidates.map(tables => Walk.among(theory, tables))
+  Census { walk, shortcut, listing, effort }
 }
 
 // Spends some of the effort. How it's shared out among the calls makes no difference to the list.
@@ -219,6 +245,8 @@ pub fn Census.advance(edit self, portion: Int) {
       @listing.progress = :all_found
     } else if @spent() >= @effort {
       @listing.progress = :gave_up
+    } else if head_start < @walk.spent() and @shortcut.take() is some(shortcut) {
+      @walk = shortcut
     } else if @scouted + head_start < @walk.spent() {
       @scout()
     } else if @walk.step() is some(found) {

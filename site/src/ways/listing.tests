@@ -215,6 +215,21 @@ test "a list that has all the ways and loses none needs no search" {
   expect all_of(after_typing(listing, [Fact(0, 1, 1)])) == listing.ways()
 }
 
+test "a list that had all the ways still has them all, where a new search would give up" {
+  set_time_limit(120s)
+  listing = answer(
+    Question(Theory { size: 9, ticked: [:distributive, :latin_rows, :latin_columns] }, [], [])
+  )
+  expect all_of(listing).size == 8
+
+  // The second product comes before the search for the first has begun.
+  later = after_typing(after_typing(listing, [Fact(0, 1, 2)]), [Fact(3, 4, 5), Fact(6, 7, 8)])
+  effort = 2 * head_start
+  expect answer(later.question, effort: effort).progress == :gave_up
+  ways = all_of(settled(later, effort: effort))
+  expect ways.size == 8 and later.ways().size < 8
+}
+
 test "a list that had more, or gave up, is searched again for the new table" {
   question = ask(:monoid, 3).question
   listing = each(answer(question, limit: 3), answer(question, effort: 0))
@@ -259,5 +274,12 @@ test "a list that's narrowed at any point keeps its entries, and ends as brute f
     ended = settled(listing)
     expect ended.ways().filter(op => kept.has(op)) == kept
     expect_as_brute_force(ended, sheet, marked, limit)
+
+    // A table this small never outlasts the head start.
+    if Census(listing, plenty).shortcut is some(walk) {
+      var renaming = Census { listing, walk, effort: plenty }
+      while renaming.listing.progress == :searching { renaming.advance(plenty) }
+      expect_as_brute_force(renaming.listing, sheet, marked, limit)
+    }
   }
 }

@@ -26,20 +26,9 @@ pub fn Colored.is_same_as(self, other: Colored) -> Bool {
     if not other.colors.has(@colors[a]) { return false }
   }
 
-  goal = Goal { facts: facts_of(@op), into: other.op, before: @colors, after: other.colors }
+  goal = Goal { facts: @op.facts(), into: other.op, before: @colors, after: other.colors }
   proof met_by_just_the_renamings(goal, @op)
   goal.search(Partial {}) is not none
-}
-
-fn facts_of(op: Operation) -> List<Fact> {
-  claim every fact: Fact { result.has(fact) == op.has(fact) }
-
-  cells = operation.cells(op.size)
-  prove every fact: Fact {
-    if op.has(fact) { cells.has(fact.cell()) and op.fact_at(fact.cell()) == fact }
-  }
-
-  cells.map(cell => op.fact_at(cell))
 }
 
 // Renames a table so that it has these products.

@@ -40,6 +40,20 @@ pub fn Walk.new(theory: Theory, given: [Fact]) -> Walk {
   Walk { theory, open: [Branch { facts: given, start: search.board.mark() }], search }
 }
 
+// A walk that only visits these finished tables.
+pub fn Walk.among(theory: Theory, tables: [Operation]) -> Walk {
+  claim result.theory == theory
+  claim every op: Operation {
+    if any table in tables { is_model(table, theory) and are_same(op, table) } {
+      result.will_reach(op)
+    }
+  }
+
+  search = Search.blank(theory)
+  open = tables.map(table => Branch { facts: table.facts(), start: search.board.mark() })
+  Walk { theory, open: open.reversed(), search }
+}
+
 // The effort that the steps so far have taken.
 pub fn Walk.spent(self) -> Int { -@search.effort }
 
