@@ -141,13 +141,16 @@ async function semigroups() {
     [false, ["commutative"], 200],
   );
 
-  // A cell that's typed in the middle of a search ends it.
+  // A search goes on after a cell is typed in the middle of it.
   await tab.get("Worker.prototype.postMessage = post");
   await tab.click(list);
   await tab.until(30, `document.querySelectorAll(".way").length >= 10`);
-  await tab.click("Enter a");
-  await sleep(2000);
-  assert.equal(await tab.get(`document.querySelector("#ways")`), null);
+  await tab.get(`document.querySelector("#cell-1-1").click()`);
+  assert.equal(await tab.search("Enter b", 30), full);
+  assert.equal(
+    await tab.get(`[...document.querySelectorAll(".way td.typed")].map((it) => it.textContent).join("")`),
+    "b".repeat(200),
+  );
   await tab.close();
 }
 

@@ -5,35 +5,13 @@ import ./algebra/kinds { Kind }
 import ./algebra/laws { Law }
 import ./algebra/operation { TableSize }
 import ./examples { Example }
+import ./listing_helpers {
+  Copied, copy_list, copy_text, ids, in_way, line, list, mark, open_kind, rows_of, settle,
+}
 import ./names
 import ./page_helpers { open_empty, open_sheet, rows, type_at }
 
 with test_tabs
-
-fn open_kind(kind: Kind, size: TableSize) -> BrowserTab { open_empty(size, kinds.laws_of(kind)) }
-
-fn line(tab: BrowserTab) -> Text { tab.texts(css("#ways [role=status]")).first() else "no list" }
-
-fn settle(tab: BrowserTab) { expect becomes_true(10s, () => not tab.is_visible("Stop")) }
-
-fn list(tab: BrowserTab) {
-  tab.click("List the ways")
-  settle(tab)
-}
-
-fn mark(tab: BrowserTab, law: Law) {
-  tab.click("{law.title} must fail")
-  settle(tab)
-}
-
-fn ids(tab: BrowserTab) -> List<Text> { tab.texts(css(".way hgroup p")) }
-
-fn in_way(number: Int, selector: Str) -> Text { css(".way:nth-of-type({number}) {selector}") }
-
-fn rows_of(tab: BrowserTab, number: Int) -> List<Text> {
-  size = tab.count(in_way(number, "tbody tr"))
-  tab.texts(in_way(number, "td")).chunks(size).map(row => row.join(" "))
-}
 
 test "the list is offered just when there's an empty cell and no contradiction" {
   (example, is_offered) =
@@ -97,9 +75,9 @@ test "listing changes nothing that's saved, and leaves nothing to undo" {
   expect line(tab) == "no list"
 }
 
-type Change = cell | size | law | implied_law | identity | undo | other_tab
+type Change = cleared | replaced | size | law | implied_law | identity | undo | other_tab
 
-test "a change to the table removes the list, whether or not it's done, and for good" {
+test "any change but added products removes the list, whether or not it's done, and for good" {
   set_time_limit(120s)
   tab = open_kind(:group, 4)
   type_at(tab, 1, 1, "e")
@@ -109,7 +87,8 @@ test "a change to the table removes the list, whether or not it's done, and for 
 
   change = each(Change.all)
   match change {
-    :cell => type_at(tab, 2, 2, "e")
+    :cleared => tab.click("Clear this cell")
+    :replaced => type_at(tab, 1, 1, "b")
     :size => tab.click("Add an element")
     :law => tab.click("Commutative")
     :implied_law => tab.click("Latin rows")
@@ -224,17 +203,6 @@ test "a mark in the middle of a search starts it again, and keeps nothing that i
   mark(tab, :identity)
   expect line(tab) == "114 ways listed. These are all."
 }
-
-data Structure is Json { name: Text, is_group: Bool, elements: List<Text>, table: List<List<Int>> }
-data Copied is Json { complete: Bool, must_fail: List<Text>, structures: List<Structure> }
-
-fn copy_text(tab: BrowserTab) -> Text {
-  tab.click("Copy the list")
-  wait(15ms)
-  tab.copied() else panic("nothing was copied")
-}
-
-fn copy_list(tab: BrowserTab) -> Copied { json.decode<Copied>(copy_text(tab)) }
 
 test "the copy has the marks and each listed table, in order" {
   tab = open_kind(:unital_quasigroup, 5)

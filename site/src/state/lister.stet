@@ -14,29 +14,48 @@ const portion = 10_000
 var latest: Listing? = none
 var marks = List<Law>()
 
+// What the list was about before any typing narrowed it.
+var first_asked: Question? = none
+
 // The laws that must fail.
 pub live marked = @marks.filter(law => not editor.theory.requires(law))
 
 live question = Question(editor.theory, editor.typed, @marked)
 
-// A list is never shown beside a table that it isn't about.
-pub live shown: Listing? = if @latest is some(it) and it.question == @question { it } else { none }
+// Typing has completed the table or led to a contradiction, which the deep search may find late.
+live is_decided = @first_asked != @question and editor.status is :complete | :contradictory
 
-// Lists and marks are dropped as well as hidden, so that undoing a change doesn't bring them back.
-task drop_what_is_stale {
-  restart on @question
+// It's narrowed as it's read, so a list is never shown beside a table that it isn't about.
+pub live shown: Listing? = if @is_decided { none } else { @latest?.narrowed(@question) }
+
+tested claim if @shown is some(it) {
+  every way in it.ways() { every fact in editor.typed { way.has(fact) } }
+}
+
+// What's hidden is dropped too, so that undoing a change doesn't bring back a list or a mark.
+task follow_the_table {
+  restart on @question, @is_decided
 
   @marks = @marked
   if @shown is none {
     search.stop()
     @latest = none
+  } else if @shown is some(narrowed) and @shown != @latest {
+    carry_on(narrowed)
   }
 }
 
 pub fn start() {
-  @latest = Listing(@question)
-  search(@question)
-  give_up_in_time()
+  @first_asked = @question
+  carry_on(Listing(@question))
+}
+
+fn carry_on(listing: Listing) {
+  @latest = listing
+  if listing.progress == :searching {
+    search(listing)
+    give_up_in_time()
+  }
 }
 
 pub fn mark(law: Law, must_fail: Bool) {
@@ -47,10 +66,10 @@ pub fn mark(law: Law, must_fail: Bool) {
 
 pub fn stop() { cut_short(is_by_hand: true) }
 
-action search(asked: Question) {
+action search(so_far: Listing) {
   restart if running
 
-  var census = await worker.keep(() => Census(Listing(asked), usual_effort(asked.theory.size)))
+  var census = await worker.keep(() => Census(so_far, usual_effort(so_far.question.theory.size)))
     else return cut_short()
   while @latest?.progress == some(:searching) {
     @latest = await census.run((edit it) => {
