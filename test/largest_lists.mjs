@@ -151,6 +151,26 @@ async function semigroups() {
     await tab.get(`[...document.querySelectorAll(".way td.typed")].map((it) => it.textContent).join("")`),
     "b".repeat(200),
   );
+
+  // A full list keeps the very elements that have the next product, and is filled up again.
+  const name = await tab.get(`document.querySelector("#cell-11-10").click();
+    var all = () => [...document.querySelectorAll(".way")];
+    var productOf = (way) => way.querySelector("tbody").rows[11].cells[11].textContent;
+    var product = productOf(all()[100]), hasIt = (way) => productOf(way) == product;
+    var kept = all().filter(hasIt), drawn = kept.map((it) => it.querySelector("table").textContent);
+    var wasWrong = false;
+    new MutationObserver(() => {
+      const isTyped = document.querySelector("#cell-11-10.is-typed") != null;
+      wasWrong ||= (isTyped && !all().every(hasIt)) || !kept.every((it) => it.isConnected);
+    }).observe(document.querySelector("main"), { childList: true, subtree: true });
+    product`);
+  assert.equal(await tab.search(`Enter ${name}`, 30), full);
+  const count = await tab.get("kept.length");
+  assert(0 < count && count < 200 && !(await tab.get("wasWrong")), `${count} were to be kept.`);
+  assert.deepEqual(
+    await tab.get(`all().filter((it) => kept.includes(it)).map((it) => it.querySelector("table").textContent)`),
+    await tab.get("drawn"),
+  );
   await tab.close();
 }
 

@@ -141,3 +141,147 @@ test "a search that's running goes on, and shows only tables that have the new p
     () => expect becomes_true(10s, () => tab.count(css(".way")) >= 20),
   )
 }
+
+type Source = undo | redo | other_tab | other_tab_while_hidden
+
+test "products narrow the list however they come" {
+  tab = open_kind(:monoid, 3)
+  source = each(Source.all)
+  if source is :undo | :redo {
+    type_at(tab, 2, 2, "a")
+    tab.click(if source == :undo { "Clear this cell" } else { "Undo" })
+  }
+
+  list(tab)
+  expect line(tab) == "7 ways listed. These are all."
+  kept = tables(tab).filter(it => it[2].ends_with("a"))
+  if source == :other_tab_while_hidden { tab.hide() }
+  match source {
+    :undo => tab.press("ctrl+z")
+    :redo => tab.press("ctrl+y")
+    else => type_at(open_tab("/"), 2, 2, "a")
+  }
+
+  tab.show()
+  expect becomes_true(1s, () => line(tab) == "3 ways listed. These are all.")
+  expect products_at(tab, 2, 2, only: ".typed") == ["a", "a", "a"]
+  expect tables(tab).filter(it => kept.has(it)) == kept and tab.is_focused(css("#ways"))
+}
+
+test "a paste that replaces one cell removes the list, though it adds others" {
+  tab = open_kind(:magma, 2)
+  type_at(tab, 0, 0, "e")
+  list(tab)
+  tab.paste(css("#grid"), "a a")
+  expect rows(tab) == ["a* a*", ". ."] and line(tab) == "no list"
+}
+
+test "a search that was stopped stays stopped" {
+  set_time_limit(120s)
+  tab = open_kind(:semigroup, 3)
+  tab.click("List the ways")
+  expect becomes_true(1s, () => tab.count(css(".way")) > 0)
+  tab.click("Stop")
+  before = tables(tab)
+  kept = before.filter(it => it[2].ends_with("e"))
+  expect 1 < kept.size < before.size
+
+  type_at(tab, 2, 2, "e")
+  expect not tab.is_visible("Stop")
+  wait(30s)
+  expect line(tab) == "{kept.size} ways listed. You stopped the search, so there may be others."
+  expect tables(tab) == kept and not copy_list(tab).complete
+}
+
+test "a narrowed search isn't cut short by the first one's clock" {
+  tab = open_kind(:monoid, 3)
+  tab.click("List the ways")
+  wait(28s - 1ms)
+  type_at(tab, 2, 2, "a")
+  settle(tab)
+  expect line(tab) == "3 ways listed. These are all."
+}
+
+test "a name that goes in as an entry is pressed is never overwritten by that entry" {
+  tab = open_kind(:semigroup, 2)
+  tab.click("Rename")
+  tab.type("Names, in order, with spaces between", "1 10")
+  tab.click("Save names")
+  list(tab)
+  (chosen, is_kept) = each((["1 10", "10 1"], true), (["1 1", "10 10"], false))
+  number = (tables(tab).find_where(it => it[0] == chosen[0] and it[1] == chosen[1]) else never) + 1
+  type_at(tab, 1, 1, "1")
+  expect tab.texts(css(".draft")) == ["1"]
+  tab.click(in_way(number, "button"))
+  expect rows(tab)[1].ends_with(" 1*") and tab.is_visible(css("#report")) == is_kept
+}
+
+test "asking again, or changing a mark, gives the same list as if it had never been narrowed" {
+  tab = open_kind(:monoid, 3)
+  list(tab)
+  type_at(tab, 1, 1, "a")
+  settle(tab)
+  narrowed = tables(tab)
+  if each(true, false) {
+    list(tab)
+  } else {
+    for _ in 0..2 { mark(tab, :commutative) }
+  }
+
+  afresh = tables(tab)
+  tab.reload()
+  list(tab)
+  expect tables(tab) == afresh and afresh != narrowed
+}
+
+// In a semigroup of six, the quick search leaves each of these unsettled after the fourth product.
+test "the list goes when the deeper search decides the table, unless it was asked for since" {
+  set_time_limit(120s)
+  (typed, title) = each(
+    ([(0, 1, "b"), (4, 0, "f"), (5, 5, "e"), (2, 1, "d")], "Complete: "),
+    ([(4, 3, "b"), (3, 4, "a"), (0, 0, "f"), (5, 1, "c")], "This table can't be finished"),
+  )
+  tab = open_kind(:semigroup, 6)
+  for at, (row, column, name) in typed {
+    if at == 3 { list(tab) }
+    type_at(tab, row, column, name)
+  }
+
+  expect tab.is_visible("Looking for more forced cells…") and line(tab) != "no list"
+  is_asked_again = each(true, false)
+  if is_asked_again { tab.click("List the ways") }
+  wait(1s)
+  expect tab.texts(css(".progress b"))[0].starts_with(title)
+  expect (line(tab) != "no list") == is_asked_again
+  tab.click("Undo")
+  expect line(tab) == "no list"
+}
+
+test "typing leaves the page where it was, and the focus in the table" {
+  tab = open_kind(:monoid, 3)
+  tab.resize(390, 700)
+  tab.set_reduced_motion(true)
+  list(tab)
+
+  // Listing scrolled down, so this goes back to the top.
+  tab.hover(css("h1"))
+  tab.click(cell(2, 2))
+  before = tab.bounding_box(css("#grid")).y
+  tab.press("a")
+  settle(tab)
+  expect line(tab) == "3 ways listed. These are all." and tab.is_focused(css("#grid"))
+  expect tab.bounding_box(css("#grid")).y == before and tab.bounding_box(css("#ways")).y > 700.0
+}
+
+test "an entry keeps the focus as those before it leave" {
+  tab = open_kind(:semigroup, 2)
+  list(tab)
+  chosen: List<Text> = ["e e", "a a"]
+  number = (tables(tab).find(chosen) else panic("it isn't listed")) + 1
+  tab.focus(in_way(number, "button"))
+  type_at(open_tab("/"), 0, 1, "e")
+  expect becomes_true(1s, () => tab.count(css("#grid .is-typed")) == 1)
+  settle(tab)
+  later = (tables(tab).find(chosen) else panic("it was lost")) + 1
+  expect later < number and tab.is_focused(in_way(later, "button"))
+}
