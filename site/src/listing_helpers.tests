@@ -6,9 +6,13 @@ import ./algebra/laws { Law }
 import ./algebra/operation { TableSize }
 import ./page_helpers { open_empty }
 
-pub fn open_kind(kind: Kind, size: TableSize) -> BrowserTab { open_empty(size, kinds.laws_of(kind)) }
+pub fn open_kind(kind: Kind, size: TableSize) -> BrowserTab {
+  open_empty(size, kinds.laws_of(kind))
+}
 
-pub fn line(tab: BrowserTab) -> Text { tab.texts(css("#ways [role=status]")).first() else "no list" }
+pub fn line(tab: BrowserTab) -> Text {
+  tab.texts(css("#ways [role=status]")).first() else "no list"
+}
 
 pub fn settle(tab: BrowserTab) { expect becomes_true(10s, () => not tab.is_visible("Stop")) }
 
@@ -31,7 +35,13 @@ pub fn rows_of(tab: BrowserTab, number: Int) -> List<Text> {
   tab.texts(in_way(number, "td")).chunks(size).map(row => row.join(" "))
 }
 
-pub data Structure is Json { name: Text, is_group: Bool, elements: List<Text>, table: List<List<Int>> }
+pub data Structure is Json {
+  name: Text,
+  is_group: Bool,
+  elements: List<Text>,
+  table: List<List<Int>>,
+}
+
 pub data Copied is Json { complete: Bool, must_fail: List<Text>, structures: List<Structure> }
 
 pub fn copy_text(tab: BrowserTab) -> Text {

@@ -29,7 +29,9 @@ live is_decided = @first_asked != @question and editor.status is :complete | :co
 pub live shown: Listing? = if @is_decided { none } else { @latest?.narrowed(@question) }
 
 tested claim if @shown is some(it) {
-  every way in it.ways() { every fact in editor.typed { way.has(fact) } }
+  every way in it.ways() {
+    every fact in editor.typed { way.has(fact) }
+  }
 }
 
 // What's hidden is dropped too, so that undoing a change doesn't bring back a list or a mark.

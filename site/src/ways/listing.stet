@@ -129,6 +129,7 @@ pub fn Listing.narrowed(self, question: Question) -> Listing? {
     else => :searching
   }
 
+  proof filter_then_map(@entries, question.typed)
   candidates = if @progress == :all_found { some(@ways()) } else { @candidates }
   Listing { question, limit: @limit, progress, entries, misfits: @misfits, candidates }
 }
@@ -137,6 +138,7 @@ pub fn Listing.narrowed(self, question: Question) -> Listing? {
 fn Listing.consider(edit self, found: Operation) {
   require @progress == :searching and found.size == @question.theory.size
   claim @question == old @question and @limit == old @limit
+  claim every entry in old @entries { @entries.has(entry) }
   claim every op: Operation {
     if @progress == :searching and is_missing(@question, @entries, op) {
       is_missing(@question, old @entries, op) and not are_same(op, found)
@@ -163,6 +165,7 @@ fn Listing.consider(edit self, found: Operation) {
 fn Listing.add(edit self, way: Operation) {
   proved require @progress == :searching and is_missing(@question, @entries, way)
   claim @question == old @question and @limit == old @limit
+  claim every entry in old @entries { @entries.has(entry) }
   claim every op: Operation {
     if @progress == :searching and is_missing(@question, @entries, op) {
       is_missing(@question, old @entries, op) and not are_same(op, way)
@@ -239,8 +242,13 @@ pub fn Census.new(take listing: Listing, effort: Int) -> Census {
 pub fn Census.advance(edit self, portion: Int) {
   claim @listing.question == old @listing.question and @listing.limit == old @listing.limit
 
+  // The search only adds to the list.
+  claim every way in old @listing.ways() { @listing.ways().has(way) }
+
   (until, enough) = (@spent() + portion, @listing.entries.size + max_added_at_once)
   while @listing.progress == :searching and @spent() < until and @listing.entries.size < enough {
+    invariant every entry in old @listing.entries { @listing.entries.has(entry) }
+
     if @walk.is_over() {
       @listing.progress = :all_found
     } else if @spent() >= @effort {

@@ -41,3 +41,12 @@ proof fn all_or_none_alike(found: Operation) {
     same_laws(op, found)
   }
 }
+
+proof fn filter_then_map(entries: [Entry], facts: [Fact]) {
+  claim entries
+      .filter(entry => facts.all(fact => entry.table.op.has(fact)))
+      .map(entry => entry.table.op)
+    == entries.map(entry => entry.table.op).filter(way => facts.all(fact => way.has(fact)))
+
+  if not entries.is_empty() { filter_then_map(entries[..entries.size - 1], facts) }
+}
