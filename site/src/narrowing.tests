@@ -216,6 +216,16 @@ test "a name that goes in as an entry is pressed is never overwritten by that en
   expect rows(tab)[1].ends_with(" 1*") and tab.is_visible(css("#report")) == is_kept
 }
 
+test "a copy of the narrowed list replaces one that's still being written" {
+  tab = open_kind(:monoid, 3)
+  list(tab)
+  tab.click("Copy the list")
+  type_at(tab, 2, 2, "a")
+  shown = tab.count(css(".way"))
+  expect tab.copied() is none and shown < 7
+  expect copy_list(tab).structures.size == shown
+}
+
 test "asking again, or changing a mark, gives the same list as if it had never been narrowed" {
   tab = open_kind(:monoid, 3)
   list(tab)

@@ -76,8 +76,9 @@ view CopyButton(listing: Listing) {
   // that's refused is kept for the next press.
   var refused: Written? = none
 
+  // The list may have been narrowed since an earlier press, so the latest one wins.
   action copy_list() {
-    skip if running
+    restart if running
 
     (asked, names) = (listing, editor.labels)
     text = if @refused is some(it) and it.listing == asked and it.names == names {
