@@ -47,7 +47,8 @@ A *completion* is a finished table that has the typed products and obeys the tic
 - The report has the right identity and center, and for each element the right inverses, order and generated subset (report/report.stet).
 - A product is called possible only if some completion has it, and ruled out only if none does (prospects.stet).
 - **Finish it for me** and **Use this one** keep every typed cell, the names and the laws. After **Use this one**, that entry is the only completion (finishing.stet).
-- Every listed way is a completion that breaks each marked law, and no two are the same up to renaming. That holds during the search too, and after it's cut short (ways/listing.stet).
+- Every listed way is a completion that breaks each marked law, and no two are the same up to renaming. That holds during the search too, after it's cut short, and once it's narrowed (ways/listing.stet).
+- Narrowing a list leaves just the entries that have all the typed products, with the same rows and in the same order, and the search that follows never removes or changes one. A search that was running is still running, and one that you stopped is still stopped (ways/listing.stet). Which changes narrow the list, that the page narrows it before drawing, and that the entries keep their order as others join them, are only tested.
 - The list's line ends "These are all" or "There are none" only if every way is a renaming of a listed one. It says that there are more only if the list is full and there's a way that isn't in it (ways/listing.stet, ways/summary.stet). That a search ever gets that far is only tested.
 
 ### Checked on every call
@@ -66,7 +67,7 @@ These hold because the code checks the search's answer, and gives an error if it
 - **That the search finds the forced cells and the contradictions.** It's compared with brute force on drawn tables of three to six, and has to settle thousands more of four to six without giving up. From seven to twelve, what it finds is only tested on known structures (findings.tests, examples.tests).
 - **The words of an explanation,** and which steps are listed for one cell. On drawn tables of every size, a test parses each sentence, down through nested cases, and checks it against the products shown before it. The report's objections are checked likewise. A few rare sentences only have fixed examples (wording.tests, proofreading.tests, report/report.tests).
 - **The exports.** All four are read back and compared with plain answers, on drawn tables and on the seven groups that aren't commutative, with their identity moved. That covers the list of substructures, their generators and the normal subgroups too (report/reading_back.tests). Two Python exports are also run in Python (test/python_export.py).
-- **The list's order, its limit of 200, its copy and its speed.** Lists are compared with brute force on drawn tables of up to three, and with known counts up to twelve (ways/listing.tests). The marks, the entries, the copy and when the list goes are read back from the page (listing.tests). The largest lists are timed in Chromium (test/largest_lists.mjs).
+- **The list's order, its limit of 200, its copy and its speed.** Lists, both fresh and narrowed, are compared with brute force on drawn tables of up to three, and fresh ones with known counts up to twelve (ways/listing.tests). The marks, the entries, the copy and when the list stays or goes are read back from the page (listing.tests, narrowing.tests). After every event in a page test, each listed table has to have the typed products (state/lister.stet). The largest lists are timed in Chromium, and one is watched there as it's narrowed (test/largest_lists.mjs).
 - **Reading a paste, and the rule for names.** Drawn blocks with blanks are written in seven layouts and read back (pasting.tests, names.tests).
 - **Some names and the diagram:** the names of the 24 groups, which kind is given when neither of two is a special case of the other, and which substructures are joined.
 - **All that the page draws and does.** After each of a run of random edits to a table of three, its cells, its blame and whether it has a report are compared with brute force (editing.tests). Nested cases are unfolded and compared line by line (unfolding.tests). After every event in a page test, the findings have to be those of the current table (state/editor.stet). Saving is tested across reloads and tabs (saving.tests), and a killed browser was only tried by hand.
@@ -93,6 +94,7 @@ These hold because the code checks the search's answer, and gives an error if it
 - **Removing the last element** clears the typed cells that mention it. If it was the identity, the first element becomes that.
 - **The list of ways** is sorted by kind, then by SmallGroup number, and then in the order found. It goes when a typed cell is cleared or replaced, when the size, laws or identity change, and when typing completes the table or leads to a contradiction, even one that only the deeper search finds. Undoing that change doesn't bring it back.
 - **A narrowed list is filled up again,** unless you stopped its search. A table that left can come back under a renaming that has the new products, after the others of its kind and number. If the list had more than 200 or had given up, the search starts over for the new table, with a new allowance of work and time. So a narrowed list can differ from a fresh one in its order, in how its tables are drawn, and in which 200 it has.
+- **Copy the list** gives the list as it stood when the button was last pressed.
 - **A mark** outlasts the list, until its law is ticked or shown as implied, or the page is reloaded.
 - **A name** has up to five characters, and has to show. Two names can't differ only by invisible characters, or by how an accent is encoded. Letters that look alike in different alphabets are allowed.
 
