@@ -34,30 +34,46 @@ Only the typed cells, the names and the laws are stored. After each change, a se
 
 ### Proved
 
-A *completion* is a finished table that has the typed products and obeys the ticked laws. The proofs rest on the definitions in algebra/operation.stet, algebra/laws.stet, algebra/renaming.stet, logic/theory.stet and ways/question.stet. They're about calls that return, so they don't rule out an error or an endless search, and they stop before the page draws anything.
+A *completion* is a finished table that has the typed products and obeys the ticked laws. A *way* is a completion that also breaks each marked law.
 
-- A deduced product is in every completion. Even during a contradiction, its reasoning has passed the checker, starting from the typed cells alone (findings.stet). That the page asks again after each edit is only tested.
-- Clearing a cell removes that typed product and no other. Changing the laws, the identity or the names removes none (sheet.stet).
-- A contradiction is reported only if there's no completion. The cells that it blames are typed ones, and are impossible together (findings.stet, logic/argument.stet).
-- The status line says "This table can't be finished" exactly when a contradiction was found. It says "Complete", and there's a table to report on, exactly when every cell is filled and the ticked laws hold. That table is the only completion (findings.stet, headline.stet).
-- If an unfinished table has a forced cell or a contradiction that was missed, the status line says that the search gave up or is still looking. "It can be finished" is only said of a table that can be (headline.stet).
-- A finished table is classed as a group exactly when it's associative and has an identity and all inverses, whichever laws are ticked. That also holds for the words: the report's "It's a group" and "It isn't a group", and the status line's "Complete: Group" or "Complete: Abelian group" (algebra/kinds.stet, report/report.stet, headline.stet).
-- A table really is of the kind that it's given, and of no listed kind that's a special case of that one. So a monoid is never just a magma, nor an abelian group just a group (algebra/kinds.stet).
-- Each of the eight laws gets a counterexample exactly when it fails, and the elements in that counterexample do break it (algebra/checks.stet).
-- The report has the right identity and center, and for each element the right inverses, order and generated subset (report/report.stet).
-- A product is called possible only if some completion has it, and ruled out only if none does (prospects.stet).
-- **Finish it for me** and **Use this one** keep every typed cell, the names and the laws. After **Use this one**, that entry is the only completion (finishing.stet).
-- Every listed way is a completion that breaks each marked law, and no two are the same up to renaming. That holds during the search too, after it's cut short, and once it's narrowed (ways/listing.stet).
-- Narrowing a list leaves just the entries that have all the typed products, with the same rows and in the same order, and the search that follows never removes or changes one. A search that was running is still running, and one that you stopped is still stopped (ways/listing.stet). Which changes narrow the list, that the page narrows it before drawing, and that the entries keep their order as others join them, are only tested.
-- The list's line ends "These are all" or "There are none" only if every way is a renaming of a listed one. It says that there are more only if the list is full and there's a way that isn't in it (ways/listing.stet, ways/summary.stet). That a search ever gets that far is only tested.
+The proofs are about the answers that the page is given. That it asks about the current table after each change, draws the answer, and acts on the right cell or entry is only tested. Nor do the proofs rule out an error or an endless search. They rest on the definitions in algebra/operation.stet, algebra/laws.stet, algebra/renaming.stet, logic/theory.stet and ways/question.stet.
+
+**The table** (sheet.stet, findings.stet, logic/argument.stet, prospects.stet, finishing.stet)
+
+- A deduced product is in every completion. It follows from the cells that are typed now by valid steps, even during a contradiction.
+- Clearing a cell removes that typed product and no other. Changing the laws, the identity or the names removes none.
+- A contradiction is reported only if there's no completion. The cells that it blames are typed ones, and are impossible together. Fewer of them might be enough.
+- A product is called possible only if some completion has it, and ruled out only if none does.
+- **Finish it for me** and **Use this one** keep every typed cell, the names and the laws.
+
+**The status line** (headline.stet)
+
+- It says "This table can't be finished" exactly when a contradiction was found.
+- It says "Complete" exactly when every cell is filled and the ticked laws hold. That table is the only completion, and is the one that gets a report.
+- It says "It can be finished" only of a table that can be.
+- If a forced cell or a contradiction was missed, it says that the search gave up or is still looking.
+
+**The report** (algebra/kinds.stet, algebra/checks.stet, report/report.stet)
+
+- The report and the status line call a table a group exactly when it's associative and has an identity and all inverses, whichever laws are ticked.
+- A table really is of the kind that it's given, and of no more specific kind in the menu of laws. So a monoid is never just a magma, nor an abelian group just a group.
+- Each of the eight laws gets a counterexample exactly when it fails, and the elements in that counterexample do break it.
+- The identity and the center are right, and so are each element's inverses, order and generated subset. The rest of the report, such as a group's name and the list of substructures, is only tested.
+
+**The list** (ways/listing.stet, ways/summary.stet)
+
+- Every entry is a way, and no two are the same up to renaming. That holds during the search too, after it's cut short, and once the list is narrowed.
+- The line says "These are all" or "There are none" only if every way is a renaming of an entry. It says that there are more only if the list is full and a way is missing from it. That a search ever gets that far, and the copy's `complete`, are only tested.
+- Narrowing keeps just the entries that have all the typed products, with the same rows and in the same order. The search that follows never removes or changes one. Which changes narrow the list, and that the entries keep their order as others join them, are only tested.
+- After narrowing, a list that said "Still searching" or "You stopped the search" still says so. That the search itself goes on, or stays stopped, is only tested.
 
 ### Checked on every call
 
-These hold because the code checks the search's answer, and gives an error if it's wrong. The checks are proved, and the rules above about deductions, contradictions, finishing and listing rest on them. That they never fail is only tested.
+These hold because the code checks the search's answer, and gives an error if it's wrong. The checks are proved, but that they never fail is only tested. The rules above about deductions, contradictions, possible products, "Complete" and the list rest on them.
 
 - Each deduction, contradiction and ruled-out product comes with a valid argument about particular elements, and each table that the search finishes is a completion.
 - A full table gets either a report or a contradiction.
-- If a completion is known, **Finish it for me** leaves a complete table, and so does **Use this one**.
+- If a completion is known, **Finish it for me** leaves a complete table. After **Use this one**, the table is complete, and is that entry.
 - Each step and dead end in the search for the list passes the same checker, and each table is checked to be a completion before it's listed.
 
 ### Only tested
