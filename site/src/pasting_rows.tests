@@ -1,0 +1,72 @@
+// Pastes whose spacing can't show which cells were meant, on the page.
+import test_tabs { BrowserTab, css }
+import ./listing_helpers { line, list }
+import ./logic/theory { Theory }
+import ./page_helpers { cell, open_empty, open_sheet, rows }
+import ./sheet { Sheet }
+
+with test_tabs
+
+fn paste(tab: BrowserTab, text: Str) {
+  tab.click(cell(0, 0))
+  tab.paste(css("#grid"), text)
+}
+
+fn expect_refused(tab: BrowserTab, text: Str) {
+  before = (rows(tab), line(tab), tab.is_disabled("Undo"))
+  paste(tab, text)
+  expect tab.is_visible(
+    "Nothing was pasted: the rows aren't all the same length. Put a dot in each cell to skip."
+  )
+  expect (rows(tab), line(tab), tab.is_disabled("Undo")) == before
+}
+
+fn open_commutative_digits() -> BrowserTab {
+  var sheet = Sheet(Theory { size: 3, ticked: [:commutative] })
+  sheet.rename(["0", "1", "2"])
+  open_sheet(sheet)
+}
+
+test "half of a table is refused if its rows are uneven, and the list stays" {
+  set_time_limit(120s)
+  tab = open_commutative_digits()
+  list(tab)
+  for text in ["0 1 2\n  1 2\n    2", "0\n1 1\n2 2 2", "0, 1, 2\n1, 2\n2", "[[0,1,2],[1,2],[2]]"] {
+    expect_refused(tab, text)
+  }
+}
+
+test "it goes in if dots, commas or tabs keep its cells in their places" {
+  tab = open_commutative_digits()
+  paste(tab, each("0 1 2\n. 1 2\n. . 2", "0,1,2\n,1,2\n,,2", "0\t1\t2\n\t1\t2\n\t\t2"))
+  expect tab.is_visible("Complete: Semilattice") and tab.is_visible("6 typed, 3 forced")
+  expect rows(tab) == ["0* 1* 2*", "1 1* 2*", "2 2 2*"]
+}
+
+test "a whole table may have empty lines, but a missing cell or row can't overwrite it" {
+  tab = open_empty(3, [])
+  paste(tab, "\ne a b\n\na b e\n\nb e a")
+  expect tab.is_visible("Complete: Abelian group")
+  expect_refused(tab, each("e a b\na   e\nb e a", "e a b\n\nb e a"))
+  expect rows(tab) == ["e* a* b*", "a* b* e*", "b* e* a*"]
+  tab.click("Undo")
+  expect rows(tab) == [". . .", ". . .", ". . ."]
+}
+
+fn rows_after(text: Str) -> List<Text> {
+  tab = open_empty(3, [])
+  paste(tab, text)
+  rows(tab)
+}
+
+test "an empty line in a single column skips a cell" {
+  expect rows_after("a\n\nb") == ["a* . .", ". . .", "b* . ."]
+}
+
+test "rows with tabs may be uneven" {
+  expect rows_after("e\na\tb") == ["e* . .", "a* b* .", ". . ."]
+}
+
+test "a space never skips a cell" {
+  expect rows_after("e   b\na   e") == ["e* b* .", "a* e* .", ". . ."]
+}
