@@ -1,7 +1,7 @@
 // Reads a block of products that was copied from a spreadsheet, from text or from a nested list.
 import json
 import extra/data_table/clipboard_text
-import ./algebra/operation { Cell, Fact }
+import ./algebra/operation { Cell, Fact, TableSize }
 import ./names { Names, words_in }
 
 pub type Refusal = nothing | too_large(rows: Int, columns: Int) | unknown_name(Text) | outside_list
@@ -40,7 +40,12 @@ pub fn read_block(text: Str, names: Names, selected: Cell) -> List<Fact> fails R
   facts
 }
 
-fn rows_in(text: Str, size: Int) -> List<List<Text>> fails Refusal {
+fn rows_in(text: Str, size: TableSize) -> List<List<Text>> fails Refusal {
+  // Only tabs can show where the cells of a short row belong. Among brackets, they're just spacing.
+  claim if succeeds and (text.has('[') or not text.has('\t')) {
+    every row in result { row.size == result[0].size }
+  }
+
   if text.has('[') { return rows_in_list(text) }
   if text.has('\t') { return clipboard_text.read(text) }
 

@@ -94,3 +94,51 @@ test "a drawn block goes back where it came from, however it's written" (
     }
   }
 }
+
+// These are ways to write a block that don't mark its gaps, except by spacing.
+type Unmarked = spaces | commas | ended_commas | list | indented_list | matrix
+
+fn written_unmarked(rows: List<List<Text>>, layout: Unmarked) -> Text {
+  present = rows.map(row => row.filter(name => name != ""))
+  lined_up = rows.map(row => row.map(name => name.pad_start(6)).join("")).join("\n")
+  match layout {
+    :spaces => lined_up
+    :commas => present.map(row => row.join(", ")).join("\r\n")
+    :ended_commas => present.map(row => row.map(name => "{name},").join(" ")).join("\n")
+    :list => json.encode(present)
+    :indented_list => json.pretty(json.encode(present), "\t")
+    :matrix => "[{lined_up}]"
+  }
+}
+
+type Several = Int where 3 <= it <= 12
+
+test "a gap that's only spacing never moves a product to another cell" (seed: u64, size: Several) {
+  var rng = random.new(seed)
+  labels = Names { all: odd_names[..size] }
+  (height, width) = (rng.between(2, size), rng.between(2, size))
+
+  // The first row is whole, so the others can't all be short by the same amount.
+  gaps = [0.0, 0.1, 0.5][rng.below(3)]
+  var rows: List<List<Text>> = List.filled(height, List.filled(width, ""))
+  var facts = List<Fact>()
+  for down in 0..height {
+    if down > 0 and rng.chance(0.2) { continue }
+    for across in 0..width {
+      if down > 0 and rng.chance(gaps) { continue }
+      product = rng.below(size)
+      rows[down][across] = labels.of(product)
+      facts.push(Fact(down, across, product))
+    }
+  }
+
+  for layout in Unmarked.all {
+    text = written_unmarked(rows, layout)
+    read = read_block(text, labels, Cell { row: 0, column: 0 }) catch _ {
+      expect facts.size < height * width
+      continue
+    }
+
+    expect read == facts
+  }
+}
