@@ -17,7 +17,8 @@ It's written in Stet, whose pages are experimental, and has only been tried in C
 - **List the ways** lists the different ways to finish the table, up to 200. Beside the list, mark any laws that must fail. The arrow keys, Home and End go from one entry's button to another. **Use this one** finishes the table as that entry, and **Copy the list** gives JSON with `complete`, `must_fail` and each entry's report in `structures`.
 - **Go on typing to narrow the list.** Entries that have the new products stay as they are, and the others leave at once. That goes for any change that only adds typed products, even a paste, an Undo or another tab's.
 - **Examples** replaces the table, and asks first if you've changed it.
-- To check a table that you already have, set the size and the names, and paste its rows without their headings. They can come from a spreadsheet, plain text or a JSON list, and hold names, never positions. A dot or a blank skips a cell.
+- To check a table that you already have, set the size and the names, and paste its rows without their headings. They can come from a spreadsheet, plain text or a JSON list, and hold names, never positions. A dot skips a cell, and so does an empty one between tabs or commas. A space never skips a cell.
+- **A paste with uneven rows is refused,** unless tabs separate its cells. So is plain text with an empty line before its last row, except in a single column, where that skips a cell, or where the other lines are the size of the whole table.
 
 ## The rules that it keeps
 
@@ -67,6 +68,10 @@ The proofs are about the answers that the page is given. That it asks about the 
 - Narrowing keeps just the entries that have all the typed products, with the same rows and in the same order. The search that follows never removes or changes one. Which changes narrow the list, and that the entries keep their order as others join them, are only tested.
 - After narrowing, a list that said "Still searching" or "You stopped the search" still says so. That the search itself goes on, or stays stopped, is only tested.
 
+**A paste** (pasting.stet)
+
+- Unless it has tabs and no brackets, it's refused if the rows that were read from it differ in length. Splitting it into rows and cells, the rule for empty lines, and that a good paste is accepted are only tested.
+
 ### Checked on every call
 
 These hold because the code checks the search's answer, and gives an error if it's wrong. The checks are proved, but that they never fail is only tested. The rules above about deductions, contradictions, possible products, "Complete" and the list rest on them.
@@ -84,7 +89,7 @@ These hold because the code checks the search's answer, and gives an error if it
 - **The words of an explanation,** and which steps are listed for one cell. On drawn tables of every size, a test parses each sentence, down through nested cases, and checks it against the products shown before it. The report's objections are checked likewise. A few rare sentences only have fixed examples (wording.tests, proofreading.tests, report/report.tests).
 - **The exports.** All four are read back and compared with plain answers, on drawn tables and on the seven groups that aren't commutative, with their identity moved. That covers the list of substructures, their generators and the normal subgroups too (report/reading_back.tests). Two Python exports are also run in Python (test/python_export.py).
 - **The list's order, its limit of 200, its copy and its speed.** Lists, both fresh and narrowed, are compared with brute force on drawn tables of up to three, and fresh ones with known counts up to twelve (ways/listing.tests). The marks, the entries, the copy and when the list stays or goes are read back from the page (listing.tests, narrowing.tests). After every event in a page test, each listed table has to have the typed products (state/lister.stet). The largest lists are timed in Chromium, and one is watched there as it's narrowed (test/largest_lists.mjs).
-- **Reading a paste, and the rule for names.** Drawn blocks with blanks are written in seven layouts and read back (pasting.tests, names.tests).
+- **Reading a paste, and the rule for names.** Drawn blocks with blanks are written in seven layouts and read back. In six more that don't mark the blanks, each has to be refused or else put every product in its own cell (pasting.tests, pasting_rows.tests, names.tests).
 - **Some names and the diagram:** the names of the 24 groups, which kind is given when neither of two is a special case of the other, and which substructures are joined.
 - **All that the page draws and does.** After each of a run of random edits to a table of three, its cells, its blame and whether it has a report are compared with brute force (editing.tests). Nested cases are unfolded and compared line by line (unfolding.tests). After every event in a page test, the findings have to be those of the current table (state/editor.stet). Saving is tested across reloads and tabs (saving.tests), and a killed browser was only tried by hand.
 
@@ -110,6 +115,7 @@ These hold because the code checks the search's answer, and gives an error if it
 - **Removing the last element** clears the typed cells that mention it. If it was the identity, the first element becomes that.
 - **The list of ways** is sorted by kind, then by SmallGroup number, and then in the order found. It goes when a typed cell is cleared or replaced, when the size, laws or identity change, and when typing completes the table or leads to a contradiction, even one that only the deeper search finds. Undoing that change doesn't bring it back.
 - **A narrowed list is filled up again,** unless you stopped its search. A table that left can come back under a renaming that has the new products, after the others of its kind and number. If the list had more than 200 or had given up, the search starts over for the new table, with a new allowance of work and time. So a narrowed list can differ from a fresh one in its order, in how its tables are drawn, and in which 200 it has.
+- **In a paste,** a comma after a full row only ends it, and then doesn't count as a cell in a shorter row either. Among brackets, a tab is only spacing, `[]` is a row with no cells, and lines that share one pair of brackets are read as plain text.
 - **Copy the list** gives the list as it stood when the button was last pressed.
 - **A mark** outlasts the list, until its law is ticked or shown as implied, or the page is reloaded.
 - **A name** has up to five characters, and has to show. Two names can't differ only by invisible characters, or by how an accent is encoded. Letters that look alike in different alphabets are allowed.

@@ -4,11 +4,18 @@ import extra/data_table/clipboard_text
 import ./algebra/operation { Cell, Fact, TableSize }
 import ./names { Names, words_in }
 
-pub type Refusal = nothing | too_large(rows: Int, columns: Int) | unknown_name(Text) | outside_list
+pub type Refusal =
+  | nothing
+  | uneven
+  | too_large(rows: Int, columns: Int)
+  | unknown_name(Text)
+  | outside_list
 
 pub fn Refusal.message(self) -> Text {
   match self {
     :nothing => "There were no products to paste."
+    :uneven =>
+      "Nothing was pasted: the rows aren't all the same length. Put a dot in each cell to skip."
     :too_large(rows, columns) =>
       "Nothing was pasted: a block of {rows} by {columns} doesn't fit here."
     :unknown_name(name) => "Nothing was pasted: no element is called “{name.first_bytes(20)}”."
@@ -16,8 +23,8 @@ pub fn Refusal.message(self) -> Text {
   }
 }
 
-// The block goes in from the selected cell, unless it's the size of the whole table. A dot or a
-// blank skips a cell.
+// The block goes in from the selected cell, unless it's the size of the whole table. A dot or an
+// empty cell is skipped, but a space never makes one.
 pub fn read_block(text: Str, names: Names, selected: Cell) -> List<Fact> fails Refusal {
   size = names.all.size
   rows = rows_in(text, size)
@@ -46,9 +53,14 @@ fn rows_in(text: Str, size: TableSize) -> List<List<Text>> fails Refusal {
     every row in result { row.size == result[0].size }
   }
 
-  if text.has('[') { return rows_in_list(text) }
-  if text.has('\t') { return clipboard_text.read(text) }
+  is_list = text.has('[')
+  if text.has('\t') and not is_list { return clipboard_text.read(text) }
+  rows = if is_list { rows_in_list(text, size) } else { rows_in_lines(text, size) }
+  if rows.any(row => row.size != rows[0].size) { fail Refusal.uneven }
+  rows
+}
 
+fn rows_in_lines(text: Str, size: TableSize) -> List<List<Text>> fails Refusal {
   var lines = text.lines()
   while lines.last() is some(last) and last.is_blank() { _ = lines.pop() }
 
@@ -56,15 +68,21 @@ fn rows_in(text: Str, size: TableSize) -> List<List<Text>> fails Refusal {
   is_column = lines.all(line => cells_in(line).size == 1)
   var rows = lines.filter(line => is_column or not line.is_blank()).map(line => cells_in(line))
 
-  // A comma after a full row only ends it.
+  // A comma after a full row only ends it, so it can't also make up the length of a short one.
+  ended = lines.filter(line => line.trim().ends_with(",")).map(line => cells_in(line).size)
+  if ended.has(size + 1) and ended.has(size) { fail Refusal.uneven }
   for edit row in rows {
     if row.size == size + 1 and row[size].is_empty() { row.truncate(size) }
   }
 
+  // A blank line may stand for a row, unless all of the table's rows are there without it.
+  is_whole = rows.size == size and rows.all(row => row.size == size)
+  if rows.size < lines.size and not is_whole { fail Refusal.uneven }
+
   rows
 }
 
-fn rows_in_list(text: Str) -> List<List<Text>> fails Refusal {
+fn rows_in_list(text: Str, size: TableSize) -> List<List<Text>> fails Refusal {
   var rows = List<List<Text>>()
   for piece in text.split(']') {
     (outside, inside) = piece.cut_last('[')
@@ -72,10 +90,12 @@ fn rows_in_list(text: Str) -> List<List<Text>> fails Refusal {
     row = (inside else continue).trim()
 
     // A row that has commas can run over several lines. Without them, it's a matrix.
-    if row.has(',') or row.is_empty() {
+    if row.is_empty() {
+      rows.push([])
+    } else if row.has(',') {
       rows.push(cells_in(row.trim_suffix(",")))
     } else {
-      rows += row.lines().filter(line => not line.is_blank()).map(line => cells_in(line))
+      rows += rows_in_lines(row, size)
     }
   }
 

@@ -42,6 +42,23 @@ test "an indented JSON list is read by its brackets" {
 
 test "a JSON name may be escaped" { expect pasted_in_four(`[["\u03c9"]]`) == [Fact(0, 0, 3)] }
 
+test "uneven rows are refused as that, whatever else is wrong with them" {
+  expect pasted_in_four(
+    each("a b\nw", "a a a a a\nb", ". .\n.", "[a], [], [b]", "[a\tb\n\tb]")
+  ) fails Refusal.uneven
+}
+
+test "an empty line is refused before a row of a smaller block, but not after its last" {
+  expect pasted_in_four(each("\na b", "a,b\n \nb,a", "[a b\n\nb a]")) fails Refusal.uneven
+  expect pasted_in_four(each("a b\n\n\n", "\n[a, b]", "[\n\n[a b]\n\n]"))
+    == [Fact(0, 0, 1), Fact(0, 1, 2)]
+}
+
+test "a comma that ends a full row isn't one of its cells, nor one of a shorter row's" {
+  expect pasted(each("a, a',\na, a", "a, a',\n\na, a,")) == whole
+  expect pasted("a, a',\n   a,") fails Refusal.uneven
+}
+
 type Layout = spreadsheet | plain | commas | json | indented_json | python | wrapped_gap
 
 fn written(rows: List<List<Text>>, layout: Layout) -> Text {
@@ -134,8 +151,8 @@ test "a gap that's only spacing never moves a product to another cell" (seed: u6
 
   for layout in Unmarked.all {
     text = written_unmarked(rows, layout)
-    read = read_block(text, labels, Cell { row: 0, column: 0 }) catch _ {
-      expect facts.size < height * width
+    read = read_block(text, labels, Cell { row: 0, column: 0 }) catch refusal {
+      expect refusal == :uneven and facts.size < height * width
       continue
     }
 
