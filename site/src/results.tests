@@ -1,5 +1,7 @@
 import test_tabs { BrowserTab, css, open_tab, role }
 import ./examples { Example }
+import ./algebra/operation { TableSize }
+import ./listing_helpers { copy_text, list }
 import ./names
 import ./page_helpers { open_empty, open_sheet, type_at }
 import ./report/report { Report }
@@ -104,4 +106,53 @@ test "whatever the names are, only an identity or an inverse that exists reads a
 
   expect column(tab, 2).map(it => could_be_names(it))
     == right.profiles.map(it => not it.inverses.is_empty())
+}
+
+fn open_rows(rows: [Text]) -> BrowserTab {
+  tab = open_empty(TableSize(rows.size), [])
+  tab.paste(css("#grid"), rows.join("\n"))
+  tab
+}
+
+fn center(tab: BrowserTab) -> Text { tab.texts(css(".summary dd"))[2] }
+
+fn copied_as(tab: BrowserTab, format: Str) -> Text {
+  tab.click(role(:tab, format))
+  tab.click("Copy code")
+  tab.copied() else panic("nothing was copied")
+}
+
+const commutative_loop: List<Text> = [
+  "e a b c d f", "a e c d f b", "b c e f a d", "c d f e b a", "d f a b e c", "f b d a c e",
+]
+
+test "an element that commutes but doesn't associate is left out of the center and its exports" {
+  tab = open_rows(commutative_loop)
+  expect tab.is_visible("Complete: Loop") and center(tab) == `{e}`
+  expect copied_as(tab, "Text").lines().has(`Center: {e}`)
+  for format in ["JSON", "Python"] { expect copied_as(tab, format).contains(`"center": [0],`) }
+}
+
+test "it's left out of a copied list too" {
+  set_time_limit(120s)
+  tab = open_rows(["e e e", "e e a", "e a ."])
+  list(tab)
+
+  // The table is only associative if b·b is b.
+  centers =
+    copy_text(tab).lines().filter_map(line => line.cut_text(`"center": `).1.map(it => Text(it)))
+  expect centers.sorted() == ["[0, 1, 2],", "[0],", "[0],"]
+}
+
+test "the center of a table that isn't associative may be empty" {
+  expect center(open_sheet(Example.game.sheet())) == `{}`
+}
+
+test "an element has to associate in all three places to be in the center" {
+  (rows, members) = each(
+    (["e e e", "e e a", "e a e"], `{e}`),
+    (["e e e", "e e e", "a e e"], `{}`),
+    (["e e e", "e e b", "b b e"], `{}`),
+  )
+  expect center(open_rows(rows.map(row => Text(row)))) == members
 }
