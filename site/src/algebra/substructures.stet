@@ -1,5 +1,6 @@
 // The subsets of a finished table that are closed under its operation. In a finite group, those
 // are just its subgroups.
+import ./laws
 import ./operation { Element, Operation, elements }
 
 pub spec fn is_closed(op: Operation, members: [Element]) -> Bool {
@@ -117,15 +118,27 @@ pub fn is_normal(op: Operation, members: [Element]) -> Bool {
     .all(g => includes(members.map(h => op.times(g, h)), members.map(h => op.times(h, g))))
 }
 
-// The elements that commute with all the others.
+// The elements that commute and associate with everything. There may be none.
 pub spec fn is_center(op: Operation, members: [Element]) -> Bool {
-  every a: Element {
-    members.has(a) == (a < op.size and every b in 0..op.size { op.times(a, b) == op.times(b, a) })
+  every z: Element {
+    members.has(z) == (z < op.size and every x in 0..op.size {
+      every y in 0..op.size {
+        op.times(z, x) == op.times(x, z)
+          and op.times(op.times(z, x), y) == op.times(z, op.times(x, y))
+          and op.times(op.times(x, z), y) == op.times(x, op.times(z, y))
+          and op.times(op.times(x, y), z) == op.times(x, op.times(y, z))
+      }
+    })
   }
 }
 
 pub fn center(op: Operation) -> List<Element> {
   claim is_center(op, result)
+
+  // Where grouping never matters, as in a group, it's enough to commute.
+  claim if laws.is_associative(op) {
+    every z in 0..op.size { result.has(z) == every x in 0..op.size { op.times(z, x) == op.times(x, z) } }
+  }
 
   elements(op.size).filter(a => op.row(a) == op.column(a))
 }

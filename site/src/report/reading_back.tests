@@ -44,6 +44,19 @@ fn worked_out(op: Operation) -> Answers {
   subsets = List.filled_by(2.pow(op.size) - 1, bits => all.filter(a => ((bits + 1) >> a) % 2 == 1))
   closed = subsets.filter(set => set.all(a => set.all(b => set.has(table[a][b]))))
   generated = all.map(a => smallest_with(closed, [a]))
+
+  // These are in some triple whose grouping matters.
+  var misfits = Set<Int>()
+  for a in all {
+    for b in all {
+      for c in all {
+        if table[table[a][b]][c] != table[a][table[b][c]] {
+          for member in [a, b, c] { misfits.add(member) }
+        }
+      }
+    }
+  }
+
   Answers {
     is_group: laws.get("associative") == true and laws.get("inverses") == true,
     table,
@@ -52,7 +65,7 @@ fn worked_out(op: Operation) -> Answers {
     inverses: all.map(a => all.filter(b => identity == table[a][b] and identity == table[b][a])),
     orders: generated.map(set => set.size),
     generated_by_each: generated,
-    center: all.filter(a => all.all(b => table[a][b] == table[b][a])),
+    center: all.filter(a => all.all(b => table[a][b] == table[b][a]) and not misfits.has(a)),
     substructures: closed.sorted(),
   }
 }
@@ -168,6 +181,14 @@ test "every export of a drawn table reads back" (seed: u64, size: TableSize) {
   set_time_limit(120s)
   var rng = random.new(seed)
   expect_exports(drawn.table(edit rng, size))
+}
+
+// Few drawn tables have an element that commutes with everything but doesn't associate.
+test "so does that of one that's mirrored in its diagonal" (seed: u64, size: TableSize) {
+  set_time_limit(120s)
+  var rng = random.new(seed)
+  op = drawn.table(edit rng, size)
+  expect_exports(Operation.from(size, (a, b) => op.times(min(a, b), max(a, b))))
 }
 
 test "so does that of each group that isn't commutative, with its identity moved" {
