@@ -16,6 +16,7 @@ It's written in Stet, whose pages are experimental, and has only been tried in C
 - **Finish it for me** picks one of the ways to finish the table, and types enough cells to force it.
 - **List the ways** lists the different ways to finish the table, up to 200. Beside the list, mark any laws that must fail. The arrow keys, Home and End go from one entry's button to another. **Use this one** finishes the table as that entry, and **Copy the list** gives JSON with `complete`, `must_fail` and each entry's report in `structures`.
 - **Go on typing to narrow the list.** Entries that have the new products stay as they are, and the others leave at once. That goes for any change that only adds typed products, even a paste, an Undo or another tab's.
+- **The center** in a report has each z for which z·x = x·z, (z·x)·y = z·(x·y), (x·z)·y = x·(z·y) and (x·y)·z = x·(y·z), for every x and y. It may be empty.
 - **Examples** replaces the table, and asks first if you've changed it.
 - To check a table that you already have, set the size and the names, and paste its rows without their headings. They can come from a spreadsheet, plain text or a JSON list, and hold names, never positions. A dot skips a cell, and so does an empty one between tabs or commas. A space never skips a cell.
 - **A paste with uneven rows is refused,** unless tabs separate its cells. So is plain text with an empty line before its last row, except in a single column, where that skips a cell, or where the other lines are the size of the whole table.
@@ -37,7 +38,7 @@ Only the typed cells, the names and the laws are stored. After each change, a se
 
 A *completion* is a finished table that has the typed products and obeys the ticked laws. A *way* is a completion that also breaks each marked law.
 
-The proofs are about the answers that the page is given. That it asks about the current table after each change, draws the answer, and acts on the right cell or entry is only tested. Nor do the proofs rule out an error or an endless search. They rest on the definitions in algebra/operation.stet, algebra/laws.stet, algebra/renaming.stet, logic/theory.stet and ways/question.stet.
+The proofs are about the answers that the page is given. That it asks about the current table after each change, draws the answer, and acts on the right cell or entry is only tested. Nor do the proofs rule out an error or an endless search. They rest on the definitions in algebra/operation.stet, algebra/laws.stet, algebra/renaming.stet, algebra/substructures.stet, logic/theory.stet and ways/question.stet.
 
 **The table** (sheet.stet, findings.stet, logic/argument.stet, prospects.stet, finishing.stet)
 
@@ -59,7 +60,8 @@ The proofs are about the answers that the page is given. That it asks about the 
 - The report and the status line call a table a group exactly when it's associative and has an identity and all inverses, whichever laws are ticked.
 - A table really is of the kind that it's given, and of no more specific kind in the menu of laws. So a monoid is never just a magma, nor an abelian group just a group.
 - Each of the eight laws gets a counterexample exactly when it fails, and the elements in that counterexample do break it.
-- The identity and the center are right, and so are each element's inverses, order and generated subset. The rest of the report, such as a group's name and the list of substructures, is only tested.
+- The center has exactly the elements that commute and associate with everything.
+- The identity is right, and so are each element's inverses, order and generated subset. The rest of the report, such as a group's name and the list of substructures, is only tested.
 
 **The list** (ways/listing.stet, ways/summary.stet)
 

@@ -121,14 +121,15 @@ pub fn is_normal(op: Operation, members: [Element]) -> Bool {
 // The elements that commute and associate with everything. There may be none.
 pub spec fn is_center(op: Operation, members: [Element]) -> Bool {
   every z: Element {
-    members.has(z) == (z < op.size and every x in 0..op.size {
-      every y in 0..op.size {
-        op.times(z, x) == op.times(x, z)
-          and op.times(op.times(z, x), y) == op.times(z, op.times(x, y))
-          and op.times(op.times(x, z), y) == op.times(x, op.times(z, y))
-          and op.times(op.times(x, y), z) == op.times(x, op.times(y, z))
-      }
-    })
+    members.has(z)
+      == (z < op.size and every x in 0..op.size {
+        every y in 0..op.size {
+          op.times(z, x) == op.times(x, z)
+            and op.times(op.times(z, x), y) == op.times(z, op.times(x, y))
+            and op.times(op.times(x, z), y) == op.times(x, op.times(z, y))
+            and op.times(op.times(x, y), z) == op.times(x, op.times(y, z))
+        }
+      })
   }
 }
 
@@ -137,8 +138,27 @@ pub fn center(op: Operation) -> List<Element> {
 
   // Where grouping never matters, as in a group, it's enough to commute.
   claim if laws.is_associative(op) {
-    every z in 0..op.size { result.has(z) == every x in 0..op.size { op.times(z, x) == op.times(x, z) } }
+    every z in 0..op.size {
+      result.has(z) == every x in 0..op.size { op.times(z, x) == op.times(x, z) }
+    }
   }
 
-  elements(op.size).filter(a => op.row(a) == op.column(a))
+  elements(op.size).filter(z => is_central(op, z))
+}
+
+fn is_central(op: Operation, z: Element) -> Bool {
+  for x in 0..op.size {
+    if op.times(z, x) != op.times(x, z) { return false }
+    for y in 0..op.size {
+      if not (associates(op, z, x, y) and associates(op, x, z, y) and associates(op, x, y, z)) {
+        return false
+      }
+    }
+  }
+
+  true
+}
+
+fn associates(op: Operation, a: Element, b: Element, c: Element) -> Bool {
+  op.times(op.times(a, b), c) == op.times(a, op.times(b, c))
 }
