@@ -124,7 +124,7 @@ These hold because the code checks the search's answer, and gives an error if it
 
 ## The code
 
-Apart from two scripts in test/, it's all in site/src, where each file's tests are beside it and the page tests are at the top.
+Apart from the scripts in test/, it's all in site/src, where each file's tests are beside it and the page tests are at the top.
 
 | | |
 |-|-|
