@@ -79,6 +79,9 @@ export async function openSheet(sheet, setup = "") {
 
 export async function quit() {
   const closed = new Promise((resolve) => browser.on("close", resolve));
+
+  // If a check has failed while another tab was busy, a broken pipe mustn't hide why.
+  for (const pipe of browser.stdio.slice(3)) pipe.on("error", () => {});
   browser.kill();
   await closed;
   server.close();
