@@ -92,6 +92,7 @@ These hold because the code checks the search's answer, and gives an error if it
 - **The exports.** All four are read back and compared with plain answers, on drawn tables and on the seven groups that aren't commutative, with their identity moved. That covers the list of substructures, their generators and the normal subgroups too (report/reading_back.tests). Two Python exports are also run in Python (test/python_export.py).
 - **The list's order, its limit of 200, its copy and its speed.** Lists, both fresh and narrowed, are compared with brute force on drawn tables of up to three, and fresh ones with known counts up to twelve (ways/listing.tests). The marks, the entries, the copy and when the list stays or goes are read back from the page (listing.tests, narrowing.tests). After every event in a page test, each listed table has to have the typed products (state/lister.stet). The largest lists are timed in Chromium, and one is watched there as it's narrowed (test/largest_lists.mjs).
 - **Reading a paste, and the rule for names.** Drawn blocks with blanks are written in seven layouts and read back. In six more that don't mark the blanks, each has to be refused or else put every product in its own cell (pasting.tests, pasting_rows.tests, names.tests).
+- **The order in which names are drawn.** Chromium measures each character on six tables with right-to-left names, and the page's text has to be in the same order as with other names (test/right_to_left.mjs, right_to_left.tests).
 - **Some names and the diagram:** the names of the 24 groups, which kind is given when neither of two is a special case of the other, and which substructures are joined.
 - **All that the page draws and does.** After each of a run of random edits to a table of three, its cells, its blame and whether it has a report are compared with brute force (editing.tests). Nested cases are unfolded and compared line by line (unfolding.tests). After every event in a page test, the findings have to be those of the current table (state/editor.stet). Saving is tested across reloads and tabs (saving.tests), and a killed browser was only tried by hand.
 
@@ -100,7 +101,7 @@ These hold because the code checks the search's answer, and gives an error if it
 - **A search can give up, and says so when it does.** The one for forced cells does on a monoid of twelve with just i·a = k, k·c = c and m·f = e, after about a second. The one for the list gives up after about ten seconds' work, or after 28 seconds on a slow device. Neither can be asked to go on for longer.
 - **Where a marked law can never fail,** the list for a large table says that the search gave up, and not that there are none. An example is a semilattice of twelve with Self-distributive marked.
 - **Past 200 ways,** the list has the first 200 that were found. They can be much alike, and needn't include the kinds that would sort first.
-- **Names in Hebrew or Arabic are allowed,** but the browser draws a product of two of them from right to left, so x·y can look like y·x. The grid and the exports' numbers aren't affected.
+- **The exports and the Rename field have names just as they're spelled.** So there, and in the exports' preview, a run of Hebrew or Arabic names is drawn from right to left.
 - **A paste holds names, never positions.** So if the names are 1 and 0, in that order, the JSON export's table pastes back as a different one.
 - **One table is saved.** All tabs share it, and Undo lasts only until a reload or another tab's edit. A save that can't be read gives way to a default without a word, though its text is kept in the browser.
 - **The GAP export has never been run.** GAP wasn't available, so the SmallGroup numbers haven't been compared with it either.
@@ -120,7 +121,8 @@ These hold because the code checks the search's answer, and gives an error if it
 - **In a paste,** a comma after a full row only ends it, and then doesn't count as a cell in a shorter row either. Among brackets, a tab is only spacing, `[]` is a row with no cells, and lines that share one pair of brackets are read as plain text.
 - **Copy the list** gives the list as it stood when the button was last pressed.
 - **A mark** outlasts the list, until its law is ticked or shown as implied, or the page is reloaded.
-- **A name** has up to five characters, and has to show. Two names can't differ only by invisible characters, or by how an accent is encoded. Letters that look alike in different alphabets are allowed.
+- **A name** has up to five characters, and has to show. Two names can't differ only by invisible characters, or by how an accent is encoded. Other names that look alike are allowed, such as letters from different alphabets, or some that mix digits with letters of both directions.
+- **Products, equations and lists of names go from left to right,** whatever the names. A name itself goes from the right if it has letters, and all of them are written that way. In a product or a sentence, a name with any such character has an invisible mark at each end, which comes along if you select and copy it.
 
 ## The code
 

@@ -81,8 +81,8 @@ async function explanations() {
 const alphabets = [
   { "א": "א", "ב": "ב", "ג": "ג", "ד": "ד" },
   { "ا": "ا", "بج": "جب", "ج": "ج", "دو": "ود" },
-  { "א": "א", "-1": "-1", "ב2": "2ב", "(12)": "(12)" },
-  { "א'": "'א", "'א": "א'", "-ב": "ב-", "xג": "xג" },
+  { "-1": "-1", "2ב": "ב2", "ב2": "2ב", "(12)": "(12)" },
+  { "א'": "'א", "'א": "א'", "גx": "גx", "xג": "xג" },
   { "٠": "٠", "١": "١", "٢": "٢", "١٠": "١٠" },
   { "ߊߋ": "ߋߊ", "\ufb2a": "\ufb2a", "𞤀𞤁": "𞤁𞤀", "𐤀": "𐤀" },
 ].map(Object.entries);

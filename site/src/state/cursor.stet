@@ -77,7 +77,7 @@ pub fn clear() {
 
 pub fn paste(text: Str) {
   cancel_draft()
-  facts = pasting.read_block(text, editor.labels, @cell) catch refusal {
+  facts = pasting.read_block(text, editor.plain_labels, @cell) catch refusal {
     @complaint = refusal.message()
     return
   }
@@ -87,7 +87,7 @@ pub fn paste(text: Str) {
 
 pub fn keep_draft() {
   if @draft.is_empty() { return }
-  if editor.labels.find(@draft) is some(product) { enter(product) } else { refuse(@draft) }
+  if editor.plain_labels.find(@draft) is some(product) { enter(product) } else { refuse(@draft) }
 }
 
 // Returns whether the key meant anything.
@@ -126,9 +126,9 @@ fn is_shortcut(key: KeyEvent) -> Bool {
 fn extend_draft(character: Str) {
   text = @draft + character
   @complaint = ""
-  match editor.labels.starting_with(text) {
+  match editor.plain_labels.starting_with(text) {
     [] => refuse(text)
-    [only] if editor.labels.of(only) == text => enter(only)
+    [only] if editor.plain_labels.of(only) == text => enter(only)
     else => @draft = text
   }
 }

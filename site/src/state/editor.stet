@@ -29,9 +29,15 @@ live saved = storage.slot(
 pub live current = @saved.value
 pub live theory = @current.theory
 pub live typed = @current.typed
-pub live labels = Names { all: @current.labels }
 pub live can_undo = @history.can_undo()
 pub live can_redo = @history.can_redo()
+
+// The names as they're typed, pasted and exported. One of these may be drawn by itself, in an
+// element that has its `dir`.
+pub live plain_labels = Names { all: @current.labels }
+
+// The names for any product, list or sentence that's drawn.
+pub live labels = Names { all: @current.labels.map(name => names.isolate(name)) }
 
 live quick = Findings(@theory, @typed, quick_effort)
 live is_deep_current = @deep is some(it) and it.is_about(@theory, @typed)

@@ -2,14 +2,14 @@
 import ../algebra/operation { Cell, Element, elements }
 import ../state/cursor
 import ../state/editor
-import ./tokens { hue_of }
+import ./tokens { dir_of, hue_of }
 
 type Origin = empty | typed | deduced
 
 pub view Grid() {
   live size = editor.theory.size
 
-  <div class="board" style.--size="{@size}" style.--longest="{editor.labels.longest()}">
+  <div class="board" style.--size="{@size}" style.--longest="{editor.plain_labels.longest()}">
     <table
       id={cursor.grid_id}
       role="grid"
@@ -24,8 +24,8 @@ pub view Grid() {
         <tr>
           <th aria-label="Row times column">"·"</th>
           for column in elements(@size) {
-            <th scope="col" class.current={column == cursor.cell.column}>
-              {editor.labels.of(column)}
+            <th scope="col" dir={dir_of(column)} class.current={column == cursor.cell.column}>
+              {editor.plain_labels.of(column)}
             </th>
           }
         </tr>
@@ -33,7 +33,9 @@ pub view Grid() {
       <tbody>
         for row in elements(@size) {
           <tr>
-            <th scope="row" class.current={row == cursor.cell.row}>{editor.labels.of(row)}</th>
+            <th scope="row" dir={dir_of(row)} class.current={row == cursor.cell.row}>
+              {editor.plain_labels.of(row)}
+            </th>
             for column in elements(@size) { <Square cell={Cell { row, column }}/> }
           </tr>
         }
@@ -54,7 +56,7 @@ view Square(cell: Cell) {
   }
 
   live is_selected = cell == cursor.cell
-  live name: Text = if @product is some(product) { editor.labels.of(product) } else { "" }
+  live name: Text = if @product is some(product) { editor.plain_labels.of(product) } else { "" }
 
   // allow(a11y): The table has the focus, and hears the keys for all its cells.
   <td
@@ -63,7 +65,7 @@ view Square(cell: Cell) {
     class.cited={cursor.cited.any(fact => fact.cell() == cell)}
     class.blamed={editor.found.blames(cell)}
     aria-selected={@is_selected}
-    aria-label="{editor.labels.cell(cell)}: {@origin.name} {@name}"
+    aria-label="{editor.plain_labels.cell(cell)}: {@origin.name} {@name}"
     style.--hue="{hue_of(@product else 0)}"
     style.--wave="{cell.row + cell.column}"
     on.click={cursor.go_to(cell)}
@@ -71,7 +73,7 @@ view Square(cell: Cell) {
     if @is_selected and not cursor.draft.is_empty() {
       <span class="draft">{cursor.draft}</span>
     } else if @product is some(product) {
-      <span class="product" key={product}>{@name}</span>
+      <span class="product" dir={dir_of(product)} key={product}>{@name}</span>
     }
   </td>
 }

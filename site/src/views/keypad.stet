@@ -3,7 +3,7 @@ import icons { Icon }
 import ../algebra/operation { elements }
 import ../state/cursor
 import ../state/editor
-import ./tokens { hue_of }
+import ./tokens { dir_of, hue_of }
 
 pub view Keypad() {
   live typed = editor.current.typed_at(cursor.cell)?.product
@@ -13,16 +13,17 @@ pub view Keypad() {
     for a in elements(editor.theory.size) {
       <button
         class="plain token"
+        dir={dir_of(a)}
         class.ruled-out={cursor.prospects.get(a) is some(:ruled_out(_))}
         style.--hue="{hue_of(a)}"
-        aria-label="Enter {editor.labels.of(a)}"
+        aria-label="Enter {editor.plain_labels.of(a)}"
         aria-pressed={@typed == a}
         on.click={
           cursor.enter(a)
           Window.focus(cursor.grid_id)
         }
       >
-        {editor.labels.of(a)}
+        {editor.plain_labels.of(a)}
       </button>
     }
     <button

@@ -102,7 +102,7 @@ view Export(report: Report) {
   </tabs.Tabs>
   <tabs.Panel id="format">
     <code_view.Code
-      text={formats.write(@format, report, editor.labels)}
+      text={formats.write(@format, report, editor.plain_labels)}
       title={@format.file}
       line_numbers={false}
     />

@@ -9,6 +9,7 @@ import ../algebra/operation { Element, TableSize, elements, max_size }
 import ../logic/theory { Theory }
 import ../names
 import ../state/editor
+import ./tokens { dir_of }
 
 pub view Setup() {
   <Elements/>
@@ -58,7 +59,7 @@ fn resize(size: TableSize) {
 }
 
 view RenameDialog(on.close) {
-  var text = editor.labels.all.join(" ")
+  var text = editor.plain_labels.all.join(" ")
   live words = names.words_in(@text)
   live problem: Text? = if @words.size == editor.theory.size {
     names.problem_with(@words)?.message()
@@ -150,7 +151,9 @@ view LawRow(law: Law) {
         value={editor.theory.identity}
         on.change={set_identity(value)}
       >
-        for a in elements(editor.theory.size) { <option value="{a}">{editor.labels.of(a)}</option> }
+        for a in elements(editor.theory.size) {
+          <option value="{a}" dir={dir_of(a)}>{editor.plain_labels.of(a)}</option>
+        }
       </select>
     }
   </div>

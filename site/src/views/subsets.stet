@@ -4,7 +4,7 @@ import ../algebra/substructures { Substructure, generated_by, includes }
 import ../report/lattice { Lattice, lay_out }
 import ../report/report { Report }
 import ../state/editor
-import ./tokens { hue_of }
+import ./tokens { dir_of, hue_of }
 
 // No group that fits has more subgroups than this.
 const max_listed = 16
@@ -54,7 +54,7 @@ pub view Subsets(report: Report) {
 view Diagram(lattice: Lattice, all: [Substructure], lit: [Element], on.pick: List<Element>) {
   <div
     class="lattice"
-    style.min-width="{lattice.across * (editor.labels.longest() + 4)}ch"
+    style.min-width="{lattice.across * (editor.plain_labels.longest() + 4)}ch"
     style.--levels="{lattice.levels}"
     role="group"
     aria-label="Which contain which"
@@ -93,12 +93,13 @@ view GeneratorPicker(edit generators: List<Element>) {
     for a in elements(editor.theory.size) {
       <button
         class="plain token"
+        dir={dir_of(a)}
         style.--hue="{hue_of(a)}"
-        aria-label="Generate from {editor.labels.of(a)}"
+        aria-label="Generate from {editor.plain_labels.of(a)}"
         aria-pressed={@generators.has(a)}
         on.click={toggle(a)}
       >
-        {editor.labels.of(a)}
+        {editor.plain_labels.of(a)}
       </button>
     }
   </div>

@@ -16,7 +16,7 @@ import ../state/editor
 import ../state/lister
 import ../ways/listing { Listing }
 import ../ways/summary
-import ./tokens { hue_of }
+import ./tokens { dir_of, hue_of }
 
 pub const ways_id = "ways"
 
@@ -45,7 +45,7 @@ pub view Ways(listing: Listing) {
         " go from one way's button to another."
       </p>
     }
-    <ol style.--size="{editor.theory.size}" style.--longest="{editor.labels.longest()}">
+    <ol style.--size="{editor.theory.size}" style.--longest="{editor.plain_labels.longest()}">
       for at, way in @ways key way.products {
         <Way
           op={way}
@@ -80,7 +80,7 @@ view CopyButton(listing: Listing) {
   action copy_list() {
     restart if running
 
-    (asked, names) = (listing, editor.labels)
+    (asked, names) = (listing, editor.plain_labels)
     text = if @refused is some(it) and it.listing == asked and it.names == names {
       it.text
     } else {
@@ -162,19 +162,22 @@ view Products(op: Operation, title: Str) {
     <thead>
       <tr>
         <th aria-label="Row times column">"·"</th>
-        for column in elements(op.size) { <th scope="col">{editor.labels.of(column)}</th> }
+        for column in elements(op.size) {
+          <th scope="col" dir={dir_of(column)}>{editor.plain_labels.of(column)}</th>
+        }
       </tr>
     </thead>
     <tbody>
       for row in elements(op.size) {
         <tr>
-          <th scope="row">{editor.labels.of(row)}</th>
+          <th scope="row" dir={dir_of(row)}>{editor.plain_labels.of(row)}</th>
           for column, product in op.row(row) key column {
             <td
+              dir={dir_of(product)}
               class.typed={editor.typed.has(Fact(row, column, product))}
               style.--hue="{hue_of(product)}"
             >
-              {editor.labels.of(product)}
+              {editor.plain_labels.of(product)}
             </td>
           }
         </tr>

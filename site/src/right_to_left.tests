@@ -1,0 +1,47 @@
+// The marks that keep products in order never get into what's typed, saved or copied.
+// test/right_to_left.mjs checks the order itself.
+import test_tabs { BrowserTab, css, role }
+import ./algebra/operation { Operation }
+import ./listing_helpers { copy_list, list, rows_of }
+import ./logic/theory { Theory }
+import ./names { Names }
+import ./page_helpers { open_sheet, rows, type_at }
+import ./report/formats { Format }
+import ./report/report { Report }
+import ./sheet { Sheet }
+
+with test_tabs
+
+fn open_named(labels: [Text]) -> BrowserTab {
+  var sheet = Sheet(Theory { size: 3, ticked: [] })
+  sheet.rename(labels)
+  open_sheet(sheet)
+}
+
+test "right-to-left names are pasted, exported and renamed just as they're spelled" {
+  set_time_limit(120s)
+  spelled = each("א ב ג", "ا ب ج", "א 1 2", "אב גד הו")
+  labels = Names { all: names.words_in(spelled) }
+  op = Operation.from(3, (a, b) => (a + 2 * b) % 3)
+  tab = open_named(labels.all)
+  tab.paste(css("#grid"), [0, 1, 2].map(a => labels.list(op.row(a))).join("\n"))
+  for format in Format.all {
+    tab.click(role(:tab, format.title))
+    tab.click("Copy code")
+    expect tab.copied() == formats.write(format, Report(op), labels)
+  }
+
+  tab.click("Rename")
+  expect tab.value("Names, in order, with spaces between") == spelled
+}
+
+test "they're typed and listed that way too" {
+  set_time_limit(120s)
+  tab = open_named(["א", "אב", "ג"])
+  type_at(tab, 0, 0, "א אב ג ג ג ג ג ")
+  tab.click("Enter אב")
+  expect rows(tab) == ["א* אב* ג*", "ג* ג* ג*", "ג* אב* ."]
+  list(tab)
+  expect rows_of(tab, 1)[0] == "א אב ג"
+  expect copy_list(tab).structures[0].elements == ["א", "אב", "ג"]
+}
