@@ -1,5 +1,5 @@
 // Ways that a person's table could be lost.
-import test_tabs { css, open_blank_tab, open_tab }
+import test_tabs { BrowserTab, css, open_blank_tab, open_tab }
 import ./algebra/operation { Fact }
 import ./page_helpers { open_empty, rows, type_at }
 import ./sheet
@@ -64,4 +64,18 @@ test "a table that an earlier release saved opens, and its edits are kept" {
   type_at(tab, 0, 1, "1")
   tab.reload()
   expect rows(tab) == ["0 1*", ". 1"]
+}
+
+fn ask_for_example() -> BrowserTab {
+  tab = open_empty(2, [])
+  type_at(tab, 0, 0, "a")
+  tab.click("Examples")
+  tab.click("Rock, paper, scissors")
+  tab
+}
+
+test "the question before an example says that another tab can end Undo" {
+  expect ask_for_example().is_visible(
+    "Only one table is saved. Undo can bring yours back until this tab is closed or reloaded, or the table is changed in another tab."
+  )
 }
