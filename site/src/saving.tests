@@ -1,5 +1,5 @@
 // Ways that a person's table could be lost.
-import test_tabs { BrowserTab, css, open_blank_tab, open_tab }
+import test_tabs { BrowserTab, css, open_blank_tab, open_tab, wait }
 import ./algebra/operation { Fact }
 import ./page_helpers { open_empty, rows, type_at }
 import ./sheet
@@ -78,4 +78,42 @@ test "the question before an example says that another tab can end Undo" {
   expect ask_for_example().is_visible(
     "Only one table is saved. Undo can bring yours back until this tab is closed or reloaded, or the table is changed in another tab."
   )
+}
+
+// What can happen after a table is replaced, each with any words that would warn of it.
+table Event           | warning: Str? {
+  edit_here           | none
+  example_here        | none
+  look_in_another_tab | none
+  hide_for_an_hour    | none
+  reload              | "reloaded"
+  edit_in_another_tab | "changed in another tab"
+}
+
+test "Undo brings back a replaced table, unless the question warned of what has happened since" {
+  set_time_limit(120s)
+  event = each(Event.all)
+  tab = ask_for_example()
+  question = tab.texts(css("dialog"))[0]
+  tab.click("Replace it")
+  match event {
+    :edit_here => tab.click("Identity")
+    :example_here => {
+      tab.click("Examples")
+      tab.click("A quandle of five mirrors")
+    }
+    :look_in_another_tab => open_tab("/").close()
+    :hide_for_an_hour => {
+      tab.hide()
+      wait(1h)
+      tab.show()
+    }
+    :reload => tab.reload()
+    :edit_in_another_tab => open_tab("/").click("Associative")
+  }
+
+  wait(1s)
+  while rows(tab) != ["a* .", ". ."] and tab.is_enabled("Undo") { tab.click("Undo") }
+  is_warned = event.warning is some(words) and question.contains(words)
+  expect (rows(tab) == ["a* .", ". ."]) == not is_warned
 }
