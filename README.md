@@ -103,7 +103,7 @@ These hold because the code checks the search's answer, and gives an error if it
 - **Past 200 ways,** the list has the first 200 that were found. They can be much alike, and needn't include the kinds that would sort first.
 - **The exports and the Rename field have names just as they're spelled.** So there, and in the exports' preview, a run of Hebrew or Arabic names is drawn from right to left.
 - **A paste holds names, never positions.** So if the names are 1 and 0, in that order, the JSON export's table pastes back as a different one.
-- **One table is saved.** All tabs share it, and Undo lasts only until a reload or another tab's edit. A save that can't be read gives way to a default without a word, though its text is kept in the browser.
+- **One table is saved.** All tabs share it, and Undo lasts only until a reload or another tab's edit, and goes back 1,000 changes. A save that can't be read gives way to a default without a word, though its text is kept in the browser.
 - **The GAP export has never been run.** GAP wasn't available, so the SmallGroup numbers haven't been compared with it either.
 
 ## Where the brief was silent

@@ -68,7 +68,7 @@ action open(example: Example) {
   if not Example.all.any(it => it.sheet() == editor.current) {
     is_agreed = await dialog.confirm(
       "Replace your table with this example?",
-      detail: "Only one table is saved. Undo can bring yours back until this tab is closed or reloaded.",
+      detail: "Only one table is saved. Undo can bring yours back until this tab is closed or reloaded, or the table is changed in another tab.",
       accept: "Replace it",
       is_destructive: true,
     )
