@@ -1,8 +1,11 @@
 // What the keypad does with a name that's been begun and not finished.
 import test_tabs { BrowserTab, css }
+import ./algebra/operation { Fact }
 import ./examples { Example }
 import ./listing_helpers { line, list, settle }
+import ./logic/theory { Theory }
 import ./page_helpers { cell, open_sheet, type_at }
+import ./sheet { Sheet }
 
 with test_tabs
 
@@ -45,4 +48,49 @@ test "clicking another cell, or going to the keypad by Tab, still enters it" {
   type_at(tab, 2, 3, "1")
   if each(true, false) { tab.click(cell(4, 4)) } else { tab.press("tab") }
   expect tab.texts(css("#cell-2-3.is-typed")) == ["1"]
+}
+
+// This goes by where the part is drawn, as a person does, so it can press one that's disabled.
+fn press(tab: BrowserTab, part: Int, by_finger: Bool) {
+  whole = tab.bounding_box(css(".keypad"))
+  box = tab.bounding_box(css(".keypad > :nth-child({part})"))
+  (x, y) = (box.x - whole.x + box.width / 2.0, box.y - whole.y + box.height / 2.0)
+  if by_finger {
+    tab.finger_down(css(".keypad"), x, y)
+    tab.finger_up()
+  } else {
+    tab.point_at(css(".keypad"), x, y)
+    tab.pointer_down()
+    tab.pointer_up()
+  }
+}
+
+// All that shows after each part of the keypad is pressed, and again after an Undo. The parts are
+// read off the page, so this covers any that are added.
+fn screens(row: Int, column: Int, begun: Str, by_finger: Bool) -> List<Text> {
+  var sheet = Sheet(Theory { size: 3, ticked: [:commutative] })
+  sheet.rename(["1", "10", "-1"])
+  sheet.enter(Fact(0, 1, 2))
+  tab = open_sheet(sheet)
+  var seen = List<Text>()
+  for part in 1..=tab.count(css(".keypad > *")) {
+    type_at(tab, row, column, begun)
+    press(tab, part, by_finger)
+    seen.push(tab.screen())
+    tab.press_in(css("#grid"), "ctrl+z")
+    seen.push(tab.screen())
+  }
+
+  tab.close()
+  seen
+}
+
+test "a click or tap anywhere on the keypad does just what it would if no name had been begun" {
+  set_time_limit(120s)
+
+  // One of these cells is typed, one is forced and one is empty.
+  (row, column) = each((0, 1), (1, 0), (2, 2))
+  by_finger = each(false, true)
+  usual = screens(row, column, "", by_finger)
+  for begun in ["1", "-"] { expect screens(row, column, begun, by_finger) == usual }
 }
