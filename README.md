@@ -11,7 +11,7 @@ It's written in Stet, whose pages are experimental, and has only been tried in C
 
 ## Using it
 
-- Select a cell, and type an element's name or press it on the keypad. Row x, column y holds x·y. Delete clears the cell, Space goes to the next one, and Enter to the next empty one. A name that begins another, as 1 begins 10, goes in when you leave the cell. Ctrl+Z undoes any change to the table.
+- Select a cell, and type an element's name or press it on the keypad. Row x, column y holds x·y. Delete clears the cell, Space goes to the next one, and Enter to the next empty one. A name that begins another, as 1 begins 10, goes in when you leave the cell, but a click or tap on the keypad drops it. Ctrl+Z undoes any change to the table.
 - Select a forced cell to see why it's forced, or an empty one to see what can go there.
 - **Finish it for me** picks one of the ways to finish the table, and types enough cells to force it.
 - **List the ways** lists the different ways to finish the table, up to 200. Beside the list, mark any laws that must fail. The arrow keys, Home and End go from one entry's button to another. **Use this one** finishes the table as that entry, and **Copy the list** gives JSON with `complete`, `must_fail` and each entry's report in `structures`.
@@ -94,7 +94,7 @@ These hold because the code checks the search's answer, and gives an error if it
 - **Reading a paste, and the rule for names.** Drawn blocks with blanks are written in seven layouts and read back. In six more that don't mark the blanks, each has to be refused or else put every product in its own cell (pasting.tests, pasting_rows.tests, names.tests).
 - **The order in which names are drawn.** Chromium measures each character on six tables with right-to-left names, and the page's text has to be in the same order as with other names (test/right_to_left.mjs, right_to_left.tests).
 - **Some names and the diagram:** the names of the 24 groups, which kind is given when neither of two is a special case of the other, and which substructures are joined.
-- **All that the page draws and does.** After each of a run of random edits to a table of three, its cells, its blame and whether it has a report are compared with brute force (editing.tests). Nested cases are unfolded and compared line by line (unfolding.tests). After every event in a page test, the findings have to be those of the current table (state/editor.stet). Saving is tested across reloads and tabs (saving.tests), and a killed browser was only tried by hand.
+- **All that the page draws and does.** After each of a run of random edits to a table of three, its cells, its blame and whether it has a report are compared with brute force (editing.tests). Nested cases are unfolded and compared line by line (unfolding.tests). Each part of the keypad is clicked and tapped with and without an unfinished name (keypad.tests). After every event in a page test, the findings have to be those of the current table (state/editor.stet). Saving is tested across reloads and tabs (saving.tests), and a killed browser was only tried by hand.
 
 ## Limits
 

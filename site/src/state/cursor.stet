@@ -138,7 +138,7 @@ fn refuse(take text: Text) {
   @complaint = "No element is called “{text}”."
 }
 
-fn cancel_draft() {
+pub fn cancel_draft() {
   @draft = ""
   @complaint = ""
 }

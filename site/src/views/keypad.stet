@@ -7,8 +7,18 @@ import ./tokens { dir_of, hue_of }
 
 pub view Keypad() {
   live typed = editor.current.typed_at(cursor.cell)?.product
+  live is_name_begun = not cursor.draft.is_empty()
 
-  <div class="keypad" role="group" aria-label="Set the selected cell">
+  // The table enters an unfinished name when it loses the focus, so a press here mustn't take that.
+  // allow(a11y): From the keyboard, Escape drops an unfinished name.
+  <div
+    class="keypad"
+    class.name-begun={@is_name_begun}
+    role="group"
+    aria-label="Set the selected cell"
+    on.mousedown={if @is_name_begun { event.prevent_default() }}
+    on.click={if @is_name_begun { cursor.cancel_draft() }}
+  >
     <span class="math target">"{editor.labels.cell(cursor.cell)} ="</span>
     for a in elements(editor.theory.size) {
       <button
