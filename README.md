@@ -100,10 +100,13 @@ These hold because the code checks the search's answer, and gives an error if it
 
 - **A search can give up, and says so when it does.** The one for forced cells does on a monoid of twelve with just i·a = k, k·c = c and m·f = e, after about a second. The one for the list gives up after about ten seconds' work, or after 28 seconds on a slow device. Neither can be asked to go on for longer.
 - **Where a marked law can never fail,** the list for a large table says that the search gave up, and not that there are none. An example is a semilattice of twelve with Self-distributive marked.
+- **A search whose files can't be loaded says that it gave up,** as when the connection is lost. Nothing says that this is why.
+- **The status line doesn't learn from the list.** It can say that the search gave up while the list shows ways, or says that there are none.
 - **Past 200 ways,** the list has the first 200 that were found. They can be much alike, and needn't include the kinds that would sort first.
 - **The exports and the Rename field have names just as they're spelled.** So there, and in the exports' preview, a run of Hebrew or Arabic names is drawn from right to left.
 - **A paste holds names, never positions.** So if the names are 1 and 0, in that order, the JSON export's table pastes back as a different one.
 - **One table is saved.** All tabs share it, and Undo lasts only until a reload or another tab's edit, and goes back 1,000 changes. A save that can't be read gives way to a default without a word, though its text is kept in the browser.
+- **An unfinished name is lost on a reload,** though it shows in its cell.
 - **The GAP export has never been run.** GAP wasn't available, so the SmallGroup numbers haven't been compared with it either.
 
 ## Where the brief was silent
