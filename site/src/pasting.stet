@@ -65,11 +65,13 @@ fn rows_in_lines(text: Str, size: TableSize) -> List<List<Text>> fails Refusal {
   while lines.last() is some(last) and last.is_blank() { _ = lines.pop() }
 
   // One column of a spreadsheet has no tabs, and each of its blank cells is a blank line.
-  is_column = lines.all(line => cells_in(line).size == 1)
-  var rows = lines.filter(line => is_column or not line.is_blank()).map(line => cells_in(line))
+  split = lines.map(line => (Text(line.trim()), cells_in(line)))
+  is_column = split.all(((_, cells)) => cells.size == 1)
+  var rows =
+    split.filter(((line, _)) => is_column or not line.is_blank()).map(((_, cells)) => cells)
 
   // A comma after a full row only ends it, so it can't also make up the length of a short one.
-  ended = lines.filter(line => line.trim().ends_with(",")).map(line => cells_in(line).size)
+  ended = split.filter(((line, _)) => line.ends_with(",")).map(((_, cells)) => cells.size)
   if ended.has(size + 1) and ended.has(size) { fail Refusal.uneven }
   for edit row in rows {
     if row.size == size + 1 and row[size].is_empty() { row.truncate(size) }

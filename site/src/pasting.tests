@@ -15,6 +15,7 @@ expect pasted("[\n\t[\"a\", \"a'\"],\n\t[\"a\", \"a\"]\n]") == whole
 expect pasted(each("\na a'\n\na a\n\n", "a, a',\na, a,", "[a a'\n a a]", "[a, a'],\n[a, a]"))
   == whole
 
+expect pasted("a a'\n\u{a0}\na a") == whole
 expect pasted("a\n\n") == [Fact(1, 0, 0)]
 expect pasted(`"" "a"`) == [Fact(1, 1, 0)]
 expect pasted("a, a'], [a, a]") fails Refusal.outside_list
