@@ -4,7 +4,7 @@ import ./algebra/operation { Fact }
 import ./examples { Example }
 import ./listing_helpers { line, list, settle }
 import ./logic/theory { Theory }
-import ./page_helpers { cell, open_sheet, type_at }
+import ./page_helpers { cell, open_sheet, rows, type_at }
 import ./sheet { Sheet }
 
 with test_tabs
@@ -93,4 +93,40 @@ test "a click or tap anywhere on the keypad does just what it would if no name h
   by_finger = each(false, true)
   usual = screens(row, column, "", by_finger)
   for begun in ["1", "-"] { expect screens(row, column, begun, by_finger) == usual }
+}
+
+// Its first cell is selected, and has 10.
+fn open_with_ten() -> BrowserTab {
+  var sheet = Sheet(Theory { size: 3, ticked: [] })
+  sheet.rename(["1", "10", "-1"])
+  tab = open_sheet(sheet)
+  type_at(tab, 0, 0, "10")
+  tab
+}
+
+test "an unfinished name that's no element's is refused, and only an arrow key still moves on" {
+  (key, column) = each(("space", 0), ("enter", 0), ("right", 1))
+  tab = open_with_ten()
+  tab.press("-")
+  tab.press(key)
+  expect tab.is_visible("No element is called “-”.") and rows(tab)[0] == "10* . ."
+  expect tab.attribute(cell(0, column), "aria-selected") == "true"
+}
+
+test "Backspace drops an unfinished name, and only a second one clears the cell" {
+  tab = open_with_ten()
+  tab.press("1")
+  tab.press("backspace")
+  expect rows(tab)[0] == "10* . ."
+  tab.press("backspace")
+  expect rows(tab)[0] == ". . ."
+}
+
+test "a paste drops an unfinished name" {
+  tab = open_with_ten()
+  tab.press("1")
+  tab.paste(css("#grid"), ". -1")
+  expect rows(tab)[0] == "10* -1* ."
+  tab.click("Undo")
+  expect rows(tab) == ["10* . .", ". . .", ". . ."]
 }

@@ -285,3 +285,13 @@ test "the largest tables and their counterexamples fit a phone" {
     expect not tab.overflows_horizontally(css(".way:nth-of-type({number})"))
   }
 }
+
+test "a way that obeys no law says so, and a copy says how many ways it has" {
+  tab = open_empty(3, [])
+  tab.paste(css("#grid"), "a b b\ne e a\ne a .")
+  list(tab)
+  expect line(tab) == "3 ways listed. These are all."
+  expect tab.texts(css(".way h3")) == List.filled(3, Text("Magma of order 3"))
+  expect tab.texts(css(".way .holding")) == List.filled(3, Text("None of the eight laws holds."))
+  expect copy_list(tab).structures.size == 3 and tab.is_visible("Copied 3 ways.")
+}

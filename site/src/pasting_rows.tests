@@ -70,3 +70,34 @@ test "rows with tabs may be uneven" {
 test "a space never skips a cell" {
   expect rows_after("e   b\na   e") == ["e* b* .", "a* e* .", ". . ."]
 }
+
+test "a comma after a row that isn't full is an empty cell, which has to fit too" {
+  expect rows_after("e,a,\na,b,") == ["e* a* .", "a* b* .", ". . ."]
+  tab = open_empty(3, [])
+  tab.click(cell(0, 1))
+  tab.paste(css("#grid"), "e,a,\na,b,")
+  expect tab.is_visible("Nothing was pasted: a block of 2 by 3 doesn't fit here.")
+}
+
+test "a whole table with closing commas goes in, whichever cell is selected" {
+  tab = open_empty(3, [])
+  tab.click(cell(2, 2))
+  tab.paste(css("#grid"), "e,a,b,\na,b,e,\nb,e,a,")
+  expect tab.is_visible("Complete: Abelian group")
+}
+
+test "an empty line between rows with tabs skips a row" {
+  expect rows_after("e\ta\n\nb\te") == ["e* a* .", ". . .", "b* e* ."]
+}
+
+test "a paste that's refused says why, and leaves nothing to undo" {
+  (text, reason) = each(
+    ("x = [[e, a], [a, e]]", "Nothing was pasted: some of it isn't inside a row's brackets."),
+    (". .\n. .", "There were no products to paste."),
+    ("e a b e\nw w w w", "Nothing was pasted: a block of 2 by 4 doesn't fit here."),
+  )
+  tab = open_empty(3, [])
+  paste(tab, text)
+  expect tab.is_visible(reason)
+  expect rows(tab) == [". . .", ". . .", ". . ."] and tab.is_disabled("Undo")
+}

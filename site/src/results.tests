@@ -3,7 +3,7 @@ import ./examples { Example }
 import ./algebra/operation { TableSize }
 import ./listing_helpers { copy_text, list }
 import ./names
-import ./page_helpers { open_empty, open_sheet, type_at }
+import ./page_helpers { cell, open_empty, open_sheet, type_at }
 import ./report/report { Report }
 import ./samples { table_of }
 
@@ -155,4 +155,17 @@ test "an element has to associate in all three places to be in the center" {
     (["e e e", "e e b", "b b e"], `{}`),
   )
   expect center(open_rows(rows.map(row => Text(row)))) == members
+}
+
+test "the format that's chosen lasts from one report to the next" {
+  tab = open_rows(["e a b", "a b e", "b e a"])
+  tab.click(role(:tab, "GAP"))
+  tab.click(cell(2, 2))
+  tab.press("delete")
+  expect tab.count(css("#report")) == 0
+  tab.press("b")
+  expect tab.attribute(role(:tab, "GAP"), "aria-selected") == "true"
+  tab.click("Copy code")
+  copied = tab.copied() else ""
+  expect copied.starts_with("# Magma of order 3.") and copied.lines().has("orders := [1, 3, 1];;")
 }

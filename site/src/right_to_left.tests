@@ -5,7 +5,7 @@ import ./algebra/operation { Operation }
 import ./listing_helpers { copy_list, list, rows_of }
 import ./logic/theory { Theory }
 import ./names { Names }
-import ./page_helpers { open_sheet, rows, type_at }
+import ./page_helpers { cell, open_sheet, rows, type_at }
 import ./report/formats { Format }
 import ./report/report { Report }
 import ./sheet { Sheet }
@@ -44,4 +44,13 @@ test "they're typed and listed that way too" {
   list(tab)
   expect rows_of(tab, 1)[0] == "א אב ג"
   expect copy_list(tab).structures[0].elements == ["א", "אב", "ג"]
+}
+
+test "a cell's label for a screen reader has no marks, and nor has the refusal of a key" {
+  tab = open_named(["א", "ב", "ג"])
+  type_at(tab, 0, 1, "ג")
+  expect tab.attribute(cell(0, 1), "aria-label") == "א·ב: typed ג"
+  tab.press("ד")
+  expect tab.texts(css(".hint.danger")) == ["No element is called “ד”."]
+  expect rows(tab)[0] == ". ג* ."
 }

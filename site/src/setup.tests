@@ -93,3 +93,14 @@ test "renaming refuses names that can't be seen, or told apart" {
   tab.type(names_field, each("\u{e9} e\u{301}", "a \u{fe0f}"))
   expect tab.is_disabled("Save names")
 }
+
+test "renaming says why a name is too long, or has a reserved character" {
+  (text, reason) = each(
+    ("lambda a b", "“lambda” is too long. A name can have up to 5 characters."),
+    ("e a=b c", `“a=b” can't be a name. Leave out invisible characters and ,·=?."\{}[]|`),
+  )
+  tab = open_empty(3, [])
+  tab.click("Rename")
+  tab.type(names_field, text)
+  expect tab.is_visible(reason) and tab.is_disabled("Save names")
+}
