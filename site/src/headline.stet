@@ -2,7 +2,7 @@
 import ./algebra/kinds
 import ./algebra/laws
 import ./findings { Findings }
-import ./names { Names }
+import ./notation { Notation }
 import ./wording
 
 pub fn title(findings: Findings) -> Text {
@@ -16,13 +16,13 @@ pub fn title(findings: Findings) -> Text {
   "{counts(findings)}, {findings.empty_cells().size} empty"
 }
 
-pub fn detail(findings: Findings, names: Names, is_searching: Bool) -> Text {
+pub fn detail(findings: Findings, notation: Notation, is_searching: Bool) -> Text {
   claim if findings.contradiction is none and not findings.is_full() {
     result == outlook(findings, is_searching)
   }
 
   if findings.contradiction is some(refutation) {
-    return "It leads to this: {wording.conflict(names, refutation)}."
+    return "It leads to this: {wording.conflict(notation, refutation)}."
   }
 
   if findings.finished() is not none { counts(findings) } else { outlook(findings, is_searching) }

@@ -1,6 +1,6 @@
-// What the elements are called, and how products are written with those names.
+// What the elements are called, and which names are allowed.
 import unicode
-import ./algebra/operation { Cell, Element, Fact }
+import ./algebra/operation { Element }
 
 // This is enough for a cycle such as (123), and still fits in a cell of the largest table.
 pub const max_length = 5
@@ -64,32 +64,8 @@ pub fn words_in(text: Str) -> List<Text> {
   text.replace(",", " ").words().list().map(word => Text(word))
 }
 
-// Unicode sets these ranges aside for such scripts, and for their digits.
-fn is_right_to_left(c: Char) -> Bool {
-  c is '\u{590}'..='\u{8ff}' | '\u{fb1d}'..='\u{fdff}' | '\u{fe70}'..='\u{feff}'
-    | '\u{10800}'..='\u{10fff}' | '\u{1e800}'..='\u{1efff}'
-}
-
-// The cases are the values of HTML's `dir`, and each has the invisible mark that opens such text.
-pub table Direction | mark: Str {
-  ltr               | "\u{2066}"
-  rtl               | "\u{2067}"
-}
-
-// A name that has letters of both kinds goes from the left. If its first letter decided, two names
-// with the same pair of letters, in opposite orders, would be drawn alike.
-pub fn direction_of(name: Str) -> Direction {
-  letters = name.chars.list().filter(c => unicode.is_letter(c))
-  if not letters.is_empty() and letters.all(c => is_right_to_left(c)) { :rtl } else { :ltr }
-}
-
-// A browser would take a run of right-to-left names for one phrase, and draw x·y as y·x. These
-// marks keep a name's direction to itself, and can't be part of a name.
-pub fn isolate(name: Str) -> Text {
-  if not name.chars.list().any(c => is_right_to_left(c)) { return name }
-  "{direction_of(name).mark}{name}\u{2069}"
-}
-
+// The names as they're typed, saved, pasted and exported. To write them in a sentence or a product,
+// use a Notation.
 pub data Names { all: List<Text> }
 
 pub fn Names.of(self, a: Element) -> Str { @all[a] }
@@ -101,44 +77,3 @@ pub fn Names.starting_with(self, start: Str) -> List<Element> {
 }
 
 pub fn Names.longest(self) -> Int { @all.map(name => name.char_count()).max() else 0 }
-
-pub fn Names.pair(self, a: Element, b: Element) -> Text { "{@of(a)}·{@of(b)}" }
-
-pub fn Names.cell(self, cell: Cell) -> Text { @pair(cell.row, cell.column) }
-
-pub fn Names.fact(self, fact: Fact) -> Text { "{@cell(fact.cell())} = {@of(fact.product)}" }
-
-pub fn Names.list(self, members: [Element]) -> Text { members.map(a => @of(a)).join(", ") }
-
-pub fn Names.set(self, members: [Element]) -> Text { "\{{@list(members)}}" }
-
-pub fn Names.span(self, generators: [Element]) -> Text { "⟨{@list(generators)}⟩" }
-
-pub fn Names.alternatives(self, members: [Element]) -> Text {
-  if members.size < 2 { return @list(members) }
-  last = members.size - 1
-  "{@list(members[..last])} or {@of(members[last])}"
-}
-
-pub fn Names.grouped_left(self, a: Element, b: Element, c: Element) -> Text {
-  "({@pair(a, b)})·{@of(c)}"
-}
-
-pub fn Names.grouped_right(self, a: Element, b: Element, c: Element) -> Text {
-  "{@of(a)}·({@pair(b, c)})"
-}
-
-pub fn Names.distributed(self, a: Element, b: Element, c: Element) -> Text {
-  "({@pair(a, c)})·({@pair(b, c)})"
-}
-
-pub fn Names.unequal_groupings(
-  self,
-  a: Element,
-  b: Element,
-  c: Element,
-  left: Element,
-  right: Element,
-) -> Text {
-  "{@grouped_left(a, b, c)} = {@of(left)}, but {@grouped_right(a, b, c)} = {@of(right)}"
-}

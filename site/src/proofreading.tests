@@ -10,18 +10,21 @@ import ./logic/choice { Choice }
 import ./logic/symmetry { Swap }
 import ./logic/theory { Theory }
 import ./names { Names }
+import ./notation { Notation }
 import ./wording
 
-// The words are written with `names`, and always read with the usual ones.
-pub data Reader { theory: Theory, known: List<Fact>, names: Names = Names { all: names.usual } }
+const usual = Notation.plain(Names { all: names.usual })
+
+// The words are written in `notation`, and always read in the usual one.
+pub data Reader { theory: Theory, known: List<Fact>, notation: Notation = usual }
 
 // For each element, the products that would make it the answer to some question.
 type Options = List<List<Fact>>
 
 pub fn Reader.read_steps(edit self, steps: [Step]) {
   for step in steps {
-    claimed = fact(@names.fact(step.fact))
-    (rule, text) = (wording.rule(step), wording.working(@names, step))
+    claimed = fact(@notation.fact(step.fact))
+    (rule, text) = (wording.rule(step), wording.working(@notation, step))
     if step.reason is :last_option(_, split) {
       options = @options_in(text.trim_suffix(" Every other option fails."))
       expect rule == "elimination"
@@ -98,14 +101,15 @@ fn Reader.options_left(self, options: Options, split: Split) -> List<Element> {
 
 // The elements that aren't ruled out by some cases against them.
 pub fn Reader.read_cases(self, split: Split) -> List<Element> {
-  @options_left(@options_in(wording.question(@names, split.choice)), split)
+  @options_left(@options_in(wording.question(@notation, split.choice)), split)
 }
 
 // Returns the options that the case rules out.
 fn Reader.read_case(self, options: Options, choice: Choice, case: Case) -> List<Element> {
-  (sentence, trade) = wording.case_summary(@names, choice, case).cut_text(" The same happens if ")
+  (sentence, trade) =
+    wording.case_summary(@notation, choice, case).cut_text(" The same happens if ")
   some([supposed, clause]) = blanks(sentence, "If _, then _.") else panic("that isn't a case")
-  expect clause == wording.conflict(@names, case.refutation)
+  expect clause == wording.conflict(@notation, case.refutation)
   option: Element = if supposed.strip_prefix("it's ") is some(name) {
     element(name)
   } else {
@@ -121,14 +125,14 @@ fn Reader.read_case(self, options: Options, choice: Choice, case: Case) -> List<
 
   // The argument is read once for each option, with the two names exchanged. Its own trades are
   // only read the first time, or the work would multiply at each level.
-  is_first_time = @names.all == names.usual
+  is_first_time = @notation == usual
   for other in covered {
     if other != option and not is_first_time { break }
     swap = Swap { one: option, other }
-    traded = Names { all: @names.all.map(it => names.usual[swap.element(element(it))]) }
-    Reader { ..self, known: @known + options[other], names: traded }.read_refutation(
-      case.refutation
-    )
+    traded =
+      elements(names.usual.size).map(a => names.usual[swap.element(element(@notation.of(a)))])
+    notation = Notation.plain(Names { all: traded })
+    Reader { ..self, known: @known + options[other], notation }.read_refutation(case.refutation)
   }
 
   covered
@@ -136,9 +140,9 @@ fn Reader.read_case(self, options: Options, choice: Choice, case: Case) -> List<
 
 pub fn Reader.read_refutation(take self, refutation: Refutation) {
   @read_steps(refutation.steps)
-  clause = wording.conflict(@names, refutation)
+  clause = wording.conflict(@notation, refutation)
   if refutation.conflict is :no_option(split) {
-    expect @options_in(clause) == @options_in(wording.question(@names, split.choice))
+    expect @options_in(clause) == @options_in(wording.question(@notation, split.choice))
     expect @read_cases(split) == []
   } else {
     expect @is_absurd(clause)

@@ -24,7 +24,10 @@ test "right-to-left names are pasted, exported and renamed just as they're spell
   labels = Names { all: names.words_in(spelled) }
   op = Operation.from(3, (a, b) => (a + 2 * b) % 3)
   tab = open_named(labels.all)
-  tab.paste(css("#grid"), [0, 1, 2].map(a => labels.list(op.row(a))).join("\n"))
+  tab.paste(
+    css("#grid"),
+    [0, 1, 2].map(a => op.row(a).map(b => labels.all[b]).join(", ")).join("\n"),
+  )
   for format in Format.all {
     tab.click(role(:tab, format.title))
     tab.click("Copy code")

@@ -7,6 +7,7 @@ import ./drawn
 import ./findings { Findings }
 import ./logic/argument { Refutation, Split, Step }
 import ./names { Names }
+import ./notation { Notation }
 import ./page_helpers { cell, open_sheet, type_at }
 import ./sheet { Sheet }
 import ./state/editor { quick_effort }
@@ -14,7 +15,7 @@ import ./wording
 
 with test_tabs
 
-const usual = Names { all: names.usual }
+const usual = Notation.plain(Names { all: names.usual })
 
 // `place` is a selector for the element that holds the argument.
 fn expect_argument(tab: BrowserTab, place: Str, refutation: Refutation) {

@@ -3,7 +3,7 @@ import ./algebra/operation { Element, Fact }
 import ./logic/argument { Case, Refutation, Step }
 import ./logic/choice { Choice }
 import ./logic/inference { Inference, Spread, Triple }
-import ./names { Names }
+import ./notation { Notation }
 
 table rule_of(inference: Inference) -> Str {
   :left_identity(_, _) or :right_identity(_, _) => "identity"
@@ -22,116 +22,116 @@ pub fn rule(step: Step) -> Str {
 }
 
 // Shows how a step gets its product, so that a reader can check it against the table.
-pub fn working(names: Names, step: Step) -> Text {
+pub fn working(notation: Notation, step: Step) -> Text {
   match step.reason {
-    :by_law(inference) => law_working(names, inference)
-    :last_option(_, split) => "{question(names, split.choice)} Every other option fails."
+    :by_law(inference) => law_working(notation, inference)
+    :last_option(_, split) => "{question(notation, split.choice)} Every other option fails."
   }
 }
 
-fn law_working(names: Names, inference: Inference) -> Text {
-  goal = names.cell(inference.conclusion().cell())
+fn law_working(notation: Notation, inference: Inference) -> Text {
+  goal = notation.cell(inference.conclusion().cell())
   match inference {
     :left_identity(e, a) | :right_identity(e, a) =>
-      "The identity {names.of(e)} leaves {names.of(a)} as it is."
+      "The identity {notation.of(e)} leaves {notation.of(a)} as it is."
     :idempotent(_) => "Each element is its own square."
-    :mirror(fact) => "{goal} = {names.fact(fact)}"
-    :left_side(it) => "{goal} = {from_left(names, it)}"
-    :right_side(it) => "{goal} = {from_right(names, it)}"
-    :first_pair(it) => "{from_left(names, it)} = {names.pair(it.ab, it.c)}. Now cancel {names.of(it.c)} on the right."
-    :second_pair(it) => "{from_right(names, it)} = {names.pair(it.a, it.bc)}. Now cancel {names.of(it.a)} on the left."
-    :left_of_spread(it) =>
-      "{goal} = {gathered(names, it)} = {spread(names, it)} = {names.fact(it.right_side())}"
+    :mirror(fact) => "{goal} = {notation.fact(fact)}"
+    :left_side(it) => "{goal} = {from_left(notation, it)}"
+    :right_side(it) => "{goal} = {from_right(notation, it)}"
+    :first_pair(it) => "{from_left(notation, it)} = {notation.pair(it.ab, it.c)}. Now cancel {notation.of(it.c)} on the right."
+    :second_pair(it) => "{from_right(notation, it)} = {notation.pair(it.a, it.bc)}. Now cancel {notation.of(it.a)} on the left."
+    :left_of_spread(it) => "{goal} = {gathered(notation, it)} = {spread(notation, it)} = {notation.fact(it.right_side())}"
     :right_of_spread(it) =>
-      "{goal} = {spread(names, it)} = {gathered(names, it)} = {names.fact(it.left_side())}"
+      "{goal} = {spread(notation, it)} = {gathered(notation, it)} = {notation.fact(it.left_side())}"
   }
 }
 
-fn from_left(names: Names, it: Triple) -> Text {
-  "{names.grouped_left(it.a, it.b, it.c)} = {names.grouped_right(it.a, it.b, it.c)} = "
-    + names.fact(it.right_side())
+fn from_left(notation: Notation, it: Triple) -> Text {
+  "{notation.grouped_left(it.a, it.b, it.c)} = {notation.grouped_right(it.a, it.b, it.c)} = "
+    + notation.fact(it.right_side())
 }
 
-fn from_right(names: Names, it: Triple) -> Text {
-  "{names.grouped_right(it.a, it.b, it.c)} = {names.grouped_left(it.a, it.b, it.c)} = "
-    + names.fact(it.left_side())
+fn from_right(notation: Notation, it: Triple) -> Text {
+  "{notation.grouped_right(it.a, it.b, it.c)} = {notation.grouped_left(it.a, it.b, it.c)} = "
+    + notation.fact(it.left_side())
 }
 
-fn gathered(names: Names, it: Spread) -> Text { names.grouped_left(it.a, it.b, it.c) }
-fn spread(names: Names, it: Spread) -> Text { names.distributed(it.a, it.b, it.c) }
+fn gathered(notation: Notation, it: Spread) -> Text { notation.grouped_left(it.a, it.b, it.c) }
+fn spread(notation: Notation, it: Spread) -> Text { notation.distributed(it.a, it.b, it.c) }
 
-pub fn question(names: Names, choice: Choice) -> Text {
+pub fn question(notation: Notation, choice: Choice) -> Text {
   match choice {
-    :product(cell) => "Some element has to go in {names.cell(cell)}."
-    :place_in_row(a, b) => "Row {names.of(a)} needs {names.of(b)} somewhere."
-    :place_in_column(a, b) => "Column {names.of(a)} needs {names.of(b)} somewhere."
-    :inverse(a, _) => "Some element has to be the inverse of {names.of(a)}."
+    :product(cell) => "Some element has to go in {notation.cell(cell)}."
+    :place_in_row(a, b) => "Row {notation.of(a)} needs {notation.of(b)} somewhere."
+    :place_in_column(a, b) => "Column {notation.of(a)} needs {notation.of(b)} somewhere."
+    :inverse(a, _) => "Some element has to be the inverse of {notation.of(a)}."
   }
 }
 
-pub fn case_summary(names: Names, choice: Choice, case: Case) -> Text {
+pub fn case_summary(notation: Notation, choice: Choice, case: Case) -> Text {
   supposed = match choice {
-    :inverse(_, _) => "it's {names.of(case.option)}"
-    else => names.fact(choice.facts(case.option)[0])
+    :inverse(_, _) => "it's {notation.of(case.option)}"
+    else => notation.fact(choice.facts(case.option)[0])
   }
 
-  "If {supposed}, then {conflict(names, case.refutation)}.{twins(names, case.option, case.twins)}"
+  "If {supposed}, then {conflict(notation, case.refutation)}.{twins(notation, case.option, case.twins)}"
 }
 
-fn twins(names: Names, option: Element, others: [Element]) -> Text {
+fn twins(notation: Notation, option: Element, others: [Element]) -> Text {
   if others.is_empty() { return "" }
-  " The same happens if {names.of(option)} trades places with {names.alternatives(others.sorted())}."
+  " The same happens if {notation.of(option)} trades places with {notation.alternatives(others.sorted())}."
 }
 
 // Says what goes wrong at the end of an argument, as a clause that names the elements.
-pub fn conflict(names: Names, refutation: Refutation) -> Text {
+pub fn conflict(notation: Notation, refutation: Refutation) -> Text {
   match refutation.conflict {
-    :clash(one, other) if one.cell() != other.cell() => repeat(names, one, other)
+    :clash(one, other) if one.cell() != other.cell() => repeat(notation, one, other)
     :clash(one, other) => {
       if refutation.steps.last() is some(last)
           and last.fact == one
           and last.reason is :by_law(inference) {
-        if broken_law(names, inference, other) is some(text) { return text }
+        if broken_law(notation, inference, other) is some(text) { return text }
       }
 
-      "{names.cell(one.cell())} is both {names.of(one.product)} and {names.of(other.product)}"
+      "{notation.cell(one.cell())} is both {notation.of(one.product)} and {notation.of(other.product)}"
     }
-    :no_option(split) => dead_end(names, split.choice)
+    :no_option(split) => dead_end(notation, split.choice)
   }
 }
 
-fn repeat(names: Names, one: Fact, other: Fact) -> Text {
+fn repeat(notation: Notation, one: Fact, other: Fact) -> Text {
   line = if one.row == other.row {
-    "row {names.of(one.row)}"
+    "row {notation.of(one.row)}"
   } else {
-    "column {names.of(one.column)}"
+    "column {notation.of(one.column)}"
   }
 
-  places = "{names.cell(one.cell())} and {names.cell(other.cell())}"
-  "{line} has {names.of(one.product)} twice, at {places}"
+  places = "{notation.cell(one.cell())} and {notation.cell(other.cell())}"
+  "{line} has {notation.of(one.product)} twice, at {places}"
 }
 
 // Sets the two sides of a law against each other, when the cell that it gives already has `found`.
-fn broken_law(names: Names, inference: Inference, found: Fact) -> Text? {
-  (actual, due) = (names.of(found.product), names.of(inference.conclusion().product))
+fn broken_law(notation: Notation, inference: Inference, found: Fact) -> Text? {
+  (actual, due) = (notation.of(found.product), notation.of(inference.conclusion().product))
   match inference {
     :left_identity(e, _) | :right_identity(e, _) =>
-      "{names.fact(found)}, but {names.of(e)} is the identity"
-    :idempotent(_) => "{names.fact(found)}, but {due} has to be its own square"
-    :mirror(fact) => "{names.fact(fact)}, but {names.fact(found)}"
-    :left_side(it) => names.unequal_groupings(it.a, it.b, it.c, found.product, it.abc)
-    :right_side(it) => names.unequal_groupings(it.a, it.b, it.c, it.abc, found.product)
-    :left_of_spread(it) => "{gathered(names, it)} = {actual}, but {spread(names, it)} = {due}"
-    :right_of_spread(it) => "{gathered(names, it)} = {due}, but {spread(names, it)} = {actual}"
+      "{notation.fact(found)}, but {notation.of(e)} is the identity"
+    :idempotent(_) => "{notation.fact(found)}, but {due} has to be its own square"
+    :mirror(fact) => "{notation.fact(fact)}, but {notation.fact(found)}"
+    :left_side(it) => notation.unequal_groupings(it.a, it.b, it.c, found.product, it.abc)
+    :right_side(it) => notation.unequal_groupings(it.a, it.b, it.c, it.abc, found.product)
+    :left_of_spread(it) => "{gathered(notation, it)} = {actual}, but {spread(notation, it)} = {due}"
+    :right_of_spread(it) =>
+      "{gathered(notation, it)} = {due}, but {spread(notation, it)} = {actual}"
     :first_pair(_) | :second_pair(_) => none
   }
 }
 
-fn dead_end(names: Names, choice: Choice) -> Text {
+fn dead_end(notation: Notation, choice: Choice) -> Text {
   match choice {
-    :product(cell) => "nothing can go in {names.cell(cell)}"
-    :place_in_row(a, b) => "row {names.of(a)} has no place for {names.of(b)}"
-    :place_in_column(a, b) => "column {names.of(a)} has no place for {names.of(b)}"
-    :inverse(a, _) => "{names.of(a)} can't have an inverse"
+    :product(cell) => "nothing can go in {notation.cell(cell)}"
+    :place_in_row(a, b) => "row {notation.of(a)} has no place for {notation.of(b)}"
+    :place_in_column(a, b) => "column {notation.of(a)} has no place for {notation.of(b)}"
+    :inverse(a, _) => "{notation.of(a)} can't have an inverse"
   }
 }

@@ -12,7 +12,7 @@ import ./prospects { prospects_at }
 import ./state/editor { quick_effort }
 
 // Every part has a different name, so a part that's written in the wrong place shows.
-const letters = Names { all: ["a", "b", "c", "p", "q", "r", "z", "w"] }
+const letters = Notation.plain(Names { all: ["a", "b", "c", "p", "q", "r", "z", "w"] })
 const triple = Triple { a: 0, b: 1, c: 2, ab: 3, bc: 4, abc: 6 }
 const fan = Spread { a: 0, b: 1, c: 2, ab: 3, bc: 4, ac: 5, abc: 6 }
 

@@ -4,6 +4,7 @@ import ../algebra/checks
 import ../algebra/laws { Law }
 import ../algebra/operation { Element, Operation, elements }
 import ../names { Names }
+import ../notation { Notation }
 import ../ways/listing { Listing }
 import ./report { Report }
 
@@ -43,21 +44,22 @@ pub fn write_list(listing: Listing, names: Names) -> Text {
 }
 
 fn as_text(report: Report, names: Names) -> Text {
+  notation = Notation.plain(names)
   var lines: List<Text> = [report.title()]
   if report.small_group_id() is some(id) { lines.push(id) }
-  lines += [report.verdict(names), ""]
+  lines += [report.verdict(notation), ""]
   lines += table_lines(report.op, names)
   lines += [
     "",
-    "Identity: {report.identity_in_words(names)}",
-    "Generated by: {names.list(report.generators())}",
-    "Center: {names.set(report.center)}",
+    "Identity: {report.identity_in_words(notation)}",
+    "Generated by: {notation.list(report.generators())}",
+    "Center: {notation.set(report.center)}",
     "",
     "Laws",
   ]
 
   for law in Law.all {
-    verdict = if report.objection(names, law) is some(reason) { "no: {reason}" } else { "yes" }
+    verdict = if report.objection(notation, law) is some(reason) { "no: {reason}" } else { "yes" }
     lines.push("  {law.title}? {verdict}")
   }
 
@@ -66,18 +68,18 @@ fn as_text(report: Report, names: Names) -> Text {
     inverse = if it.inverses.is_empty() {
       "no inverse"
     } else {
-      "inverse {names.alternatives(it.inverses)}"
+      "inverse {notation.alternatives(it.inverses)}"
     }
 
     lines.push(
-      "  {names.of(it.element)}: order {it.order()}, {inverse}, generates {names.set(it.generates)}"
+      "  {notation.of(it.element)}: order {it.order()}, {inverse}, generates {notation.set(it.generates)}"
     )
   }
 
   lines += ["", report.substructures_title()]
   for it in report.substructures {
     note = if report.is_normal(it.members) { ", normal" } else { "" }
-    lines.push("  {names.span(it.generators)} = {names.set(it.members)}{note}")
+    lines.push("  {notation.span(it.generators)} = {notation.set(it.members)}{note}")
   }
 
   lines.join("\n")

@@ -5,7 +5,7 @@ import ../algebra/laws { Law }
 import ../algebra/operation { Element, Operation }
 import ../algebra/small_groups { SmallGroup }
 import ../algebra/substructures { Substructure }
-import ../names { Names }
+import ../notation { Notation }
 
 pub data Profile { element: Element, inverses: List<Element>, generates: List<Element> }
 
@@ -87,13 +87,13 @@ fn title_from(size: Int, kind: Kind, group: SmallGroup?) -> Text {
 }
 
 // Says what was checked to call it a group, or else why it isn't one.
-pub fn Report.verdict(self, names: Names) -> Text {
+pub fn Report.verdict(self, notation: Notation) -> Text {
   claim result.starts_with("It's a group: ") == laws.is_group(@op)
   claim result.starts_with("It isn't a group: ") == not laws.is_group(@op)
 
   if not @kind.is_group() {
     // Where there's no identity, that's the objection to inverses.
-    reason = @objection(names, :associative) else @objection(names, :inverses) else never
+    reason = @objection(notation, :associative) else @objection(notation, :inverses) else never
     return "It isn't a group: {reason}."
   }
 
@@ -103,8 +103,8 @@ pub fn Report.verdict(self, names: Names) -> Text {
 }
 
 // It doesn't say "none", since that can be an element's name.
-pub fn Report.identity_in_words(self, names: Names) -> Text {
-  if @identity is some(e) { names.of(e) } else { "no identity" }
+pub fn Report.identity_in_words(self, notation: Notation) -> Text {
+  if @identity is some(e) { notation.of(e) } else { "no identity" }
 }
 
 pub fn Report.small_group_id(self) -> Text? {
@@ -132,48 +132,48 @@ pub fn Report.is_normal(self, members: [Element]) -> Bool {
 }
 
 // Shows how the table breaks a law, or returns none if it obeys it.
-pub fn Report.objection(self, names: Names, law: Law) -> Text? {
+pub fn Report.objection(self, notation: Notation, law: Law) -> Text? {
   claim (result is none) == laws.obeys(@op, law)
 
-  objection_to(@op, names, law)
+  objection_to(@op, notation, law)
 }
 
-pub fn objection_to(op: Operation, names: Names, law: Law) -> Text? {
+pub fn objection_to(op: Operation, notation: Notation, law: Law) -> Text? {
   claim (result is none) == laws.obeys(op, law)
 
-  describe(names, op, try checks.counterexample(op, law))
+  describe(notation, op, try checks.counterexample(op, law))
 }
 
-fn describe(names: Names, op: Operation, found: Counterexample) -> Text {
+fn describe(notation: Notation, op: Operation, found: Counterexample) -> Text {
   match found {
     :not_associative(a, b, c) =>
-      names.unequal_groupings(a, b, c, op.times(op.times(a, b), c), op.times(a, op.times(b, c)))
+      notation.unequal_groupings(a, b, c, op.times(op.times(a, b), c), op.times(a, op.times(b, c)))
     :no_identity(changed) => {
-      proofs = operation.elements(op.size).map(e => change_by(names, op, e, changed[e]))
+      proofs = operation.elements(op.size).map(e => change_by(notation, op, e, changed[e]))
       "no element is an identity, since {proofs.join(", ")}"
     }
-    :no_inverse(a, _) => "{names.of(a)} has no inverse"
-    :not_commutative(a, b) => "{equation(names, op, a, b)}, but {equation(names, op, b, a)}"
-    :not_once_in_row(a, b) => "row {names.of(a)} {occurrences(names, op.row(a), b)}"
-    :not_once_in_column(a, b) => "column {names.of(a)} {occurrences(names, op.column(a), b)}"
-    :not_idempotent(a) => equation(names, op, a, a)
+    :no_inverse(a, _) => "{notation.of(a)} has no inverse"
+    :not_commutative(a, b) => "{equation(notation, op, a, b)}, but {equation(notation, op, b, a)}"
+    :not_once_in_row(a, b) => "row {notation.of(a)} {occurrences(notation, op.row(a), b)}"
+    :not_once_in_column(a, b) => "column {notation.of(a)} {occurrences(notation, op.column(a), b)}"
+    :not_idempotent(a) => equation(notation, op, a, a)
     :not_distributive(a, b, c) => {
-      left = names.of(op.times(op.times(a, b), c))
-      right = names.of(op.times(op.times(a, c), op.times(b, c)))
-      "{names.grouped_left(a, b, c)} = {left}, but {names.distributed(a, b, c)} = {right}"
+      left = notation.of(op.times(op.times(a, b), c))
+      right = notation.of(op.times(op.times(a, c), op.times(b, c)))
+      "{notation.grouped_left(a, b, c)} = {left}, but {notation.distributed(a, b, c)} = {right}"
     }
   }
 }
 
-fn equation(names: Names, op: Operation, a: Element, b: Element) -> Text {
-  "{names.pair(a, b)} = {names.of(op.times(a, b))}"
+fn equation(notation: Notation, op: Operation, a: Element, b: Element) -> Text {
+  "{notation.pair(a, b)} = {notation.of(op.times(a, b))}"
 }
 
-fn change_by(names: Names, op: Operation, e: Element, a: Element) -> Text {
-  if op.times(e, a) != a { equation(names, op, e, a) } else { equation(names, op, a, e) }
+fn change_by(notation: Notation, op: Operation, e: Element, a: Element) -> Text {
+  if op.times(e, a) != a { equation(notation, op, e, a) } else { equation(notation, op, a, e) }
 }
 
-fn occurrences(names: Names, line: [Element], a: Element) -> Text {
+fn occurrences(notation: Notation, line: [Element], a: Element) -> Text {
   count = line.count(other => other == a)
-  if count == 0 { "has no {names.of(a)}" } else { "has {names.of(a)} in {count} places" }
+  if count == 0 { "has no {notation.of(a)}" } else { "has {notation.of(a)} in {count} places" }
 }

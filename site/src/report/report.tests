@@ -5,7 +5,7 @@ import ../drawn
 import ../equations { are_equal_by, blanks, comes_to, element, fact, term }
 import ../names { Names }
 
-const digits = Names { all: List.filled_by(12, i => "{i}") }
+const digits = Notation.plain(Names { all: List.filled_by(12, i => "{i}") })
 
 test "multiplication modulo 10 is a monoid, in which only the units have inverses" {
   report = Report(Operation.from(10, (a, b) => a * b % 10))
@@ -91,7 +91,7 @@ test "each objection to a drawn table is true as it's worded" (seed: u64, size: 
   var rng = random.new(seed)
   report = Report(drawn.table(edit rng, size))
   for law in Law.all {
-    text = report.objection(Names { all: names.usual }, law) else continue
+    text = report.objection(Notation.plain(Names { all: names.usual }), law) else continue
     expect is_sound(text, report.op, law)
   }
 }

@@ -71,13 +71,13 @@ pub fn clear() {
     editor.change(sheet => sheet.clear(target))
   } else if editor.found.step_at(target) is not none {
     @complaint =
-      "{editor.labels.cell(target)} is forced. To free it, clear a typed cell or untick a law."
+      "{editor.notation.cell(target)} is forced. To free it, clear a typed cell or untick a law."
   }
 }
 
 pub fn paste(text: Str) {
   cancel_draft()
-  facts = pasting.read_block(text, editor.plain_labels, @cell) catch refusal {
+  facts = pasting.read_block(text, editor.names, @cell) catch refusal {
     @complaint = refusal.message()
     return
   }
@@ -87,7 +87,7 @@ pub fn paste(text: Str) {
 
 pub fn keep_draft() {
   if @draft.is_empty() { return }
-  if editor.plain_labels.find(@draft) is some(product) { enter(product) } else { refuse(@draft) }
+  if editor.names.find(@draft) is some(product) { enter(product) } else { refuse(@draft) }
 }
 
 // Returns whether the key meant anything.
@@ -126,9 +126,9 @@ fn is_shortcut(key: KeyEvent) -> Bool {
 fn extend_draft(character: Str) {
   text = @draft + character
   @complaint = ""
-  match editor.plain_labels.starting_with(text) {
+  match editor.names.starting_with(text) {
     [] => refuse(text)
-    [only] if editor.plain_labels.of(only) == text => enter(only)
+    [only] if editor.names.of(only) == text => enter(only)
     else => @draft = text
   }
 }

@@ -5,6 +5,7 @@ import extra/undo
 import ../examples { Example }
 import ../findings { Findings }
 import ../names { Names }
+import ../notation { Notation }
 import ../sheet { Sheet }
 
 // The quick search runs between a key and the next frame. If that leaves cells unsettled, the deep
@@ -32,12 +33,8 @@ pub live typed = @current.typed
 pub live can_undo = @history.can_undo()
 pub live can_redo = @history.can_redo()
 
-// The names as they're typed, pasted and exported. One of these may be drawn by itself, in an
-// element that has its `dir`.
-pub live plain_labels = Names { all: @current.labels }
-
-// The names for any product, list or sentence that's drawn.
-pub live labels = Names { all: @current.labels.map(name => names.isolate(name)) }
+pub live names = Names { all: @current.labels }
+pub live notation = Notation.for_screen(@names)
 
 live quick = Findings(@theory, @typed, quick_effort)
 live is_deep_current = @deep is some(it) and it.is_about(@theory, @typed)

@@ -14,7 +14,7 @@ pub view Steps(steps: [Step]) {
         <div class="claim">
           for at, step in @axioms key at {
             <b class="math">
-              {editor.labels.fact(step.fact)} if at + 1 < @axioms.size { "," }
+              {editor.notation.fact(step.fact)} if at + 1 < @axioms.size { "," }
             </b>
           }
           for rule in Set.of(@axioms.map(step => Text(wording.rule(step)))) {
@@ -27,13 +27,13 @@ pub view Steps(steps: [Step]) {
       if step.is_axiom() { continue }
       <li>
         <div class="claim">
-          <b class="math">{editor.labels.fact(step.fact)}</b>
+          <b class="math">{editor.notation.fact(step.fact)}</b>
           <small class="muted">{wording.rule(step)}</small>
         </div>
         if step.reason is :last_option(_, split) {
-          <Fold summary={wording.working(editor.labels, step)}><Cases split={split}/></Fold>
+          <Fold summary={wording.working(editor.notation, step)}><Cases split={split}/></Fold>
         } else {
-          <p class="math working">{wording.working(editor.labels, step)}</p>
+          <p class="math working">{wording.working(editor.notation, step)}</p>
         }
       </li>
     }
@@ -49,7 +49,7 @@ pub view Cases(split: Split) {
 }
 
 view CaseLine(choice: Choice, case: Case) {
-  live summary = wording.case_summary(editor.labels, choice, case)
+  live summary = wording.case_summary(editor.notation, choice, case)
 
   if case.refutation.is_immediate() {
     <p class="math working">{@summary}</p>
@@ -63,7 +63,7 @@ pub view Argument(refutation: Refutation) {
   if not refutation.steps.is_empty() { <Steps steps={refutation.steps}/> }
   if refutation.conflict is :no_option(split) {
     <p class="math working">
-      "{wording.question(editor.labels, split.choice)} Every option fails."
+      "{wording.question(editor.notation, split.choice)} Every option fails."
     </p>
     <Cases split={split}/>
   }

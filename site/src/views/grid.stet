@@ -1,15 +1,19 @@
 // The operation table.
 import ../algebra/operation { Cell, Element, elements }
+import ../notation { Notation }
 import ../state/cursor
 import ../state/editor
 import ./tokens { dir_of, hue_of }
 
 type Origin = empty | typed | deduced
 
+// A screen reader has no use for direction marks.
+live spoken = Notation.plain(editor.names)
+
 pub view Grid() {
   live size = editor.theory.size
 
-  <div class="board" style.--size="{@size}" style.--longest="{editor.plain_labels.longest()}">
+  <div class="board" style.--size="{@size}" style.--longest="{editor.names.longest()}">
     <table
       id={cursor.grid_id}
       role="grid"
@@ -25,7 +29,7 @@ pub view Grid() {
           <th aria-label="Row times column">"·"</th>
           for column in elements(@size) {
             <th scope="col" dir={dir_of(column)} class.current={column == cursor.cell.column}>
-              {editor.plain_labels.of(column)}
+              {editor.names.of(column)}
             </th>
           }
         </tr>
@@ -34,7 +38,7 @@ pub view Grid() {
         for row in elements(@size) {
           <tr>
             <th scope="row" dir={dir_of(row)} class.current={row == cursor.cell.row}>
-              {editor.plain_labels.of(row)}
+              {editor.names.of(row)}
             </th>
             for column in elements(@size) { <Square cell={Cell { row, column }}/> }
           </tr>
@@ -56,7 +60,7 @@ view Square(cell: Cell) {
   }
 
   live is_selected = cell == cursor.cell
-  live name: Text = if @product is some(product) { editor.plain_labels.of(product) } else { "" }
+  live name: Text = if @product is some(product) { editor.names.of(product) } else { "" }
 
   // allow(a11y): The table has the focus, and hears the keys for all its cells.
   <td
@@ -65,7 +69,7 @@ view Square(cell: Cell) {
     class.cited={cursor.cited.any(fact => fact.cell() == cell)}
     class.blamed={editor.found.blames(cell)}
     aria-selected={@is_selected}
-    aria-label="{editor.plain_labels.cell(cell)}: {@origin.name} {@name}"
+    aria-label="{@spoken.cell(cell)}: {@origin.name} {@name}"
     style.--hue="{hue_of(@product else 0)}"
     style.--wave="{cell.row + cell.column}"
     on.click={cursor.go_to(cell)}

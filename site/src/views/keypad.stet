@@ -19,21 +19,21 @@ pub view Keypad() {
     on.mousedown={if @is_name_begun { event.prevent_default() }}
     on.click={if @is_name_begun { cursor.cancel_draft() }}
   >
-    <span class="math target">"{editor.labels.cell(cursor.cell)} ="</span>
+    <span class="math target">"{editor.notation.cell(cursor.cell)} ="</span>
     for a in elements(editor.theory.size) {
       <button
         class="plain token"
         dir={dir_of(a)}
         class.ruled-out={cursor.prospects.get(a) is some(:ruled_out(_))}
         style.--hue="{hue_of(a)}"
-        aria-label="Enter {editor.plain_labels.of(a)}"
+        aria-label="Enter {editor.names.of(a)}"
         aria-pressed={@typed == a}
         on.click={
           cursor.enter(a)
           Window.focus(cursor.grid_id)
         }
       >
-        {editor.plain_labels.of(a)}
+        {editor.names.of(a)}
       </button>
     }
     <button

@@ -50,7 +50,7 @@ view SelectedCell() {
 view TypedCell(fact: Fact) {
   live built = editor.found.built_on(fact)
 
-  <header><h2>{editor.labels.fact(fact)}</h2><span class="badge">"typed"</span></header>
+  <header><h2>{editor.notation.fact(fact)}</h2><span class="badge">"typed"</span></header>
   if @built.is_empty() {
     <p class="muted">"No deduction uses this cell."</p>
   } else {
@@ -65,10 +65,10 @@ view DeducedCell(step: Step) {
   live derivation = editor.found.derivation(step.fact)
 
   <header>
-    <h2>{editor.labels.fact(step.fact)}</h2>
+    <h2>{editor.notation.fact(step.fact)}</h2>
     <span class="badge primary">"forced by {wording.rule(step)}"</span>
   </header>
-  <p class="math lead">{wording.working(editor.labels, step)}</p>
+  <p class="math lead">{wording.working(editor.notation, step)}</p>
   if step.reason is :last_option(_, split) { <Cases split={split}/> }
   if not step.premises.is_empty() {
     <h3 class="caption">"This uses the outlined cells"</h3>
@@ -96,13 +96,13 @@ view EmptyCell(cell: Cell) {
     some(Case { option, twins: [], refutation })
   })
 
-  <header><h2>"{editor.labels.cell(cell)} = ?"</h2><span class="badge">"empty"</span></header>
+  <header><h2>"{editor.notation.cell(cell)} = ?"</h2><span class="badge">"empty"</span></header>
   if not @possible.is_empty() {
-    <p class="math lead">"It can be {editor.labels.alternatives(@possible)}."</p>
+    <p class="math lead">"It can be {editor.notation.alternatives(@possible)}."</p>
   }
   if not @unsettled.is_empty() {
     <p class="math">
-      "A quick search couldn't tell whether it can be {editor.labels.alternatives(@unsettled)}."
+      "A quick search couldn't tell whether it can be {editor.notation.alternatives(@unsettled)}."
     </p>
   }
   if not @cases.is_empty() {
@@ -132,7 +132,7 @@ view Contradiction(refutation: Refutation) {
     <FactButtons facts={refutation.premises}/>
     if not refutation.is_immediate() { <h3 class="caption">"Here is why"</h3> }
     <Argument refutation={refutation}/>
-    <p class="math lead">"So {wording.conflict(editor.labels, refutation)}."</p>
+    <p class="math lead">"So {wording.conflict(editor.notation, refutation)}."</p>
     <p class="muted">
       if refutation.premises.is_empty() {
         "To go on, untick a law or change the size."

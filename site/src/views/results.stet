@@ -20,7 +20,7 @@ pub view Results(op: Operation) {
     <header>
       <hgroup>
         <h2>{@report.title()}</h2>
-        <p class="math verdict">{@report.verdict(editor.labels)}</p>
+        <p class="math verdict">{@report.verdict(editor.notation)}</p>
       </hgroup>
       <Summary report={@report}/>
     </header>
@@ -35,9 +35,9 @@ pub view Results(op: Operation) {
 
 view Summary(report: Report) {
   <dl class="summary">
-    <div><dt>"Identity"</dt><dd>{report.identity_in_words(editor.labels)}</dd></div>
-    <div><dt>"Generated by"</dt><dd>{editor.labels.list(report.generators())}</dd></div>
-    <div><dt>"Center"</dt><dd>{editor.labels.set(report.center)}</dd></div>
+    <div><dt>"Identity"</dt><dd>{report.identity_in_words(editor.notation)}</dd></div>
+    <div><dt>"Generated by"</dt><dd>{editor.notation.list(report.generators())}</dd></div>
+    <div><dt>"Center"</dt><dd>{editor.notation.set(report.center)}</dd></div>
     if report.small_group_id() is some(id) { <div><dt>"In GAP"</dt><dd>{id}</dd></div> }
   </dl>
 }
@@ -47,10 +47,10 @@ pub ElementRow is fields.Fields
 
 view Elements(report: Report) {
   live rows = report.profiles.map(it => ElementRow {
-    name: editor.labels.of(it.element),
-    inverse: if it.inverses.is_empty() { "no inverse" } else { editor.labels.list(it.inverses) },
+    name: editor.notation.of(it.element),
+    inverse: if it.inverses.is_empty() { "no inverse" } else { editor.notation.list(it.inverses) },
     order: it.order(),
-    generates: editor.labels.set(it.generates),
+    generates: editor.notation.set(it.generates),
   })
 
   live columns = [
@@ -73,7 +73,7 @@ view LawVerdicts(report: Report) {
   <ul class="verdicts">
     for law in Law.all {
       <li>
-        if report.objection(editor.labels, law) is some(reason) {
+        if report.objection(editor.notation, law) is some(reason) {
           <span class="muted" role="img" aria-label="Fails"><Icon name={icons.x}/></span>
           <span class="muted">{law.title}</span>
           <span class="math objection">{reason}</span>
@@ -102,7 +102,7 @@ view Export(report: Report) {
   </tabs.Tabs>
   <tabs.Panel id="format">
     <code_view.Code
-      text={formats.write(@format, report, editor.plain_labels)}
+      text={formats.write(@format, report, editor.names)}
       title={@format.file}
       line_numbers={false}
     />

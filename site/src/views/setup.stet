@@ -59,7 +59,7 @@ fn resize(size: TableSize) {
 }
 
 view RenameDialog(on.close) {
-  var text = editor.plain_labels.all.join(" ")
+  var text = editor.names.all.join(" ")
   live words = names.words_in(@text)
   live problem: Text? = if @words.size == editor.theory.size {
     names.problem_with(@words)?.message()
@@ -152,7 +152,7 @@ view LawRow(law: Law) {
         on.change={set_identity(value)}
       >
         for a in elements(editor.theory.size) {
-          <option value="{a}" dir={dir_of(a)}>{editor.plain_labels.of(a)}</option>
+          <option value="{a}" dir={dir_of(a)}>{editor.names.of(a)}</option>
         }
       </select>
     }

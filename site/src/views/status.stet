@@ -14,7 +14,7 @@ pub view Status() {
   <div class="progress is-{editor.status.name}">
     <div role="status">
       <b>{headline.title(editor.found)}</b>
-      <span>{headline.detail(editor.found, editor.labels, editor.is_searching)}</span>
+      <span>{headline.detail(editor.found, editor.notation, editor.is_searching)}</span>
     </div>
     if editor.is_searching { <span class="spinner"></span> }
     if editor.status == :complete {

@@ -30,14 +30,14 @@ pub view Subsets(report: Report) {
     if @generators.is_empty() {
       "Pick some elements to see what they generate."
     } else {
-      "{editor.labels.span(@generators)} = {editor.labels.set(@generated)}"
+      "{editor.notation.span(@generators)} = {editor.notation.set(@generated)}"
     }
   </output>
   <ul class="subsets">
-    for it in @listed key editor.labels.set(it.members) {
+    for it in @listed key editor.notation.set(it.members) {
       <li>
         <span class="math">
-          "{editor.labels.span(it.generators)} = {editor.labels.set(it.members)}"
+          "{editor.notation.span(it.generators)} = {editor.notation.set(it.members)}"
         </span>
         if report.is_normal(it.members) { " " <span class="badge">"normal"</span> }
       </li>
@@ -54,7 +54,7 @@ pub view Subsets(report: Report) {
 view Diagram(lattice: Lattice, all: [Substructure], lit: [Element], on.pick: List<Element>) {
   <div
     class="lattice"
-    style.min-width="{lattice.across * (editor.plain_labels.longest() + 4)}ch"
+    style.min-width="{lattice.across * (editor.names.longest() + 4)}ch"
     style.--levels="{lattice.levels}"
     role="group"
     aria-label="Which contain which"
@@ -72,12 +72,12 @@ view Diagram(lattice: Lattice, all: [Substructure], lit: [Element], on.pick: Lis
         class="plain node"
         class.lit={includes(lit, all[at].members)}
         aria-pressed={lit == all[at].members}
-        data-tip={editor.labels.set(all[at].members)}
+        data-tip={editor.notation.set(all[at].members)}
         style.left="{point.x}%"
         style.top="{point.y}%"
         on.click={on.pick(all[at].generators)}
       >
-        {editor.labels.span(all[at].generators)}
+        {editor.notation.span(all[at].generators)}
       </button>
     }
   </div>
@@ -95,11 +95,11 @@ view GeneratorPicker(edit generators: List<Element>) {
         class="plain token"
         dir={dir_of(a)}
         style.--hue="{hue_of(a)}"
-        aria-label="Generate from {editor.plain_labels.of(a)}"
+        aria-label="Generate from {editor.names.of(a)}"
         aria-pressed={@generators.has(a)}
         on.click={toggle(a)}
       >
-        {editor.plain_labels.of(a)}
+        {editor.names.of(a)}
       </button>
     }
   </div>

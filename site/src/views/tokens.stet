@@ -1,6 +1,6 @@
 // Small pieces that several views share.
 import ../algebra/operation { Element, Fact }
-import ../names
+import ../direction
 import ../state/cursor
 import ../state/editor
 
@@ -10,7 +10,7 @@ const hues = [255, 20, 150, 310, 62, 200, 350, 100, 283, 175, 42, 228]
 pub fn hue_of(element: Element) -> Int { hues[element] }
 
 // The `dir` for a tag that holds just this element's plain name.
-pub fn dir_of(element: Element) -> Str { names.direction_of(editor.plain_labels.of(element)).name }
+pub fn dir_of(element: Element) -> Str { direction.of(editor.names.of(element)).name }
 
 // Some products, each of which selects its cell when it's pressed.
 pub view FactButtons(facts: [Fact]) {
@@ -22,7 +22,7 @@ pub view FactButtons(facts: [Fact]) {
         style.--hue="{hue_of(fact.product)}"
         on.click={cursor.show(fact.cell())}
       >
-        {editor.labels.fact(fact)}
+        {editor.notation.fact(fact)}
       </button>
     }
   </div>

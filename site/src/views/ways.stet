@@ -45,7 +45,7 @@ pub view Ways(listing: Listing) {
         " go from one way's button to another."
       </p>
     }
-    <ol style.--size="{editor.theory.size}" style.--longest="{editor.plain_labels.longest()}">
+    <ol style.--size="{editor.theory.size}" style.--longest="{editor.names.longest()}">
       for at, way in @ways key way.products {
         <Way
           op={way}
@@ -80,7 +80,7 @@ view CopyButton(listing: Listing) {
   action copy_list() {
     restart if running
 
-    (asked, names) = (listing, editor.plain_labels)
+    (asked, names) = (listing, editor.names)
     text = if @refused is some(it) and it.listing == asked and it.names == names {
       it.text
     } else {
@@ -142,7 +142,7 @@ view Way(op: Operation, at: Size, must_fail: [Law], on.key: KeyEvent) {
       }
     </p>
     for law in must_fail {
-      if report.objection_to(op, editor.labels, law) is some(reason) {
+      if report.objection_to(op, editor.notation, law) is some(reason) {
         <p class="failing"><b>"{law.title} fails: "</b><span class="math">{reason}</span></p>
       }
     }
@@ -163,21 +163,21 @@ view Products(op: Operation, title: Str) {
       <tr>
         <th aria-label="Row times column">"·"</th>
         for column in elements(op.size) {
-          <th scope="col" dir={dir_of(column)}>{editor.plain_labels.of(column)}</th>
+          <th scope="col" dir={dir_of(column)}>{editor.names.of(column)}</th>
         }
       </tr>
     </thead>
     <tbody>
       for row in elements(op.size) {
         <tr>
-          <th scope="row" dir={dir_of(row)}>{editor.plain_labels.of(row)}</th>
+          <th scope="row" dir={dir_of(row)}>{editor.names.of(row)}</th>
           for column, product in op.row(row) key column {
             <td
               dir={dir_of(product)}
               class.typed={editor.typed.has(Fact(row, column, product))}
               style.--hue="{hue_of(product)}"
             >
-              {editor.plain_labels.of(product)}
+              {editor.names.of(product)}
             </td>
           }
         </tr>
