@@ -3,7 +3,8 @@ import ../algebra/operation { Cell, Element, elements }
 import ../notation { Notation }
 import ../state/cursor
 import ../state/editor
-import ./tokens { dir_of, hue_of }
+import ./name_tags { NameHeading, NameSpan }
+import ./tokens { hue_of }
 
 type Origin = empty | typed | deduced
 
@@ -28,18 +29,14 @@ pub view Grid() {
         <tr>
           <th aria-label="Row times column">"·"</th>
           for column in elements(@size) {
-            <th scope="col" dir={dir_of(column)} class.current={column == cursor.cell.column}>
-              {editor.names.of(column)}
-            </th>
+            <NameHeading element={column} scope="col" class.current={column == cursor.cell.column}/>
           }
         </tr>
       </thead>
       <tbody>
         for row in elements(@size) {
           <tr>
-            <th scope="row" dir={dir_of(row)} class.current={row == cursor.cell.row}>
-              {editor.names.of(row)}
-            </th>
+            <NameHeading element={row} scope="row" class.current={row == cursor.cell.row}/>
             for column in elements(@size) { <Square cell={Cell { row, column }}/> }
           </tr>
         }
@@ -77,7 +74,7 @@ view Square(cell: Cell) {
     if @is_selected and not cursor.draft.is_empty() {
       <span class="draft">{cursor.draft}</span>
     } else if @product is some(product) {
-      <span class="product" dir={dir_of(product)} key={product}>{@name}</span>
+      <NameSpan element={product} class="product" key={product}/>
     }
   </td>
 }

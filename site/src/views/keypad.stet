@@ -3,7 +3,8 @@ import icons { Icon }
 import ../algebra/operation { elements }
 import ../state/cursor
 import ../state/editor
-import ./tokens { dir_of, hue_of }
+import ./name_tags { NameButton }
+import ./tokens { hue_of }
 
 pub view Keypad() {
   live typed = editor.current.typed_at(cursor.cell)?.product
@@ -21,9 +22,9 @@ pub view Keypad() {
   >
     <span class="math target">"{editor.notation.cell(cursor.cell)} ="</span>
     for a in elements(editor.theory.size) {
-      <button
+      <NameButton
+        element={a}
         class="plain token"
-        dir={dir_of(a)}
         class.ruled-out={cursor.prospects.get(a) is some(:ruled_out(_))}
         style.--hue="{hue_of(a)}"
         aria-label="Enter {editor.names.of(a)}"
@@ -32,9 +33,7 @@ pub view Keypad() {
           cursor.enter(a)
           Window.focus(cursor.grid_id)
         }
-      >
-        {editor.names.of(a)}
-      </button>
+      />
     }
     <button
       class="icon ghost"

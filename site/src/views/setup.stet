@@ -9,7 +9,7 @@ import ../algebra/operation { Element, TableSize, elements, max_size }
 import ../logic/theory { Theory }
 import ../names
 import ../state/editor
-import ./tokens { dir_of }
+import ./name_tags { NameOption }
 
 pub view Setup() {
   <Elements/>
@@ -152,7 +152,7 @@ view LawRow(law: Law) {
         on.change={set_identity(value)}
       >
         for a in elements(editor.theory.size) {
-          <option value="{a}" dir={dir_of(a)}>{editor.names.of(a)}</option>
+          <NameOption element={a}/>
         }
       </select>
     }

@@ -4,7 +4,8 @@ import ../algebra/substructures { Substructure, generated_by, includes }
 import ../report/lattice { Lattice, lay_out }
 import ../report/report { Report }
 import ../state/editor
-import ./tokens { dir_of, hue_of }
+import ./name_tags { NameButton }
+import ./tokens { hue_of }
 
 // No group that fits has more subgroups than this.
 const max_listed = 16
@@ -91,16 +92,14 @@ view GeneratorPicker(edit generators: List<Element>) {
   <div class="picker" role="group" aria-label="Generators">
     <span class="caption">"Generate from"</span>
     for a in elements(editor.theory.size) {
-      <button
+      <NameButton
+        element={a}
         class="plain token"
-        dir={dir_of(a)}
         style.--hue="{hue_of(a)}"
         aria-label="Generate from {editor.names.of(a)}"
         aria-pressed={@generators.has(a)}
         on.click={toggle(a)}
-      >
-        {editor.names.of(a)}
-      </button>
+      />
     }
   </div>
 }

@@ -1,6 +1,5 @@
 // Small pieces that several views share.
 import ../algebra/operation { Element, Fact }
-import ../direction
 import ../state/cursor
 import ../state/editor
 
@@ -8,9 +7,6 @@ import ../state/editor
 const hues = [255, 20, 150, 310, 62, 200, 350, 100, 283, 175, 42, 228]
 
 pub fn hue_of(element: Element) -> Int { hues[element] }
-
-// The `dir` for a tag that holds just this element's plain name.
-pub fn dir_of(element: Element) -> Str { direction.of(editor.names.of(element)).name }
 
 // Some products, each of which selects its cell when it's pressed.
 pub view FactButtons(facts: [Fact]) {

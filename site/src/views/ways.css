@@ -122,12 +122,12 @@ table {
   font-size: min(1.05rem, var(--side) * 0.62, var(--side) * 1.5 / var(--longest));
 }
 
-tr {
+table :global(tr) {
   background: none;
 }
 
-th,
-td {
+table :global(th),
+table :global(td) {
   height: var(--height);
   padding: 0;
   border: 0;
@@ -139,17 +139,17 @@ td {
   white-space: nowrap;
 }
 
-th {
+table :global(th) {
   color: var(--muted-foreground);
   font-weight: 400;
 }
 
-td {
+table :global(td) {
   background: oklch(var(--tint) var(--hue));
   color: oklch(var(--ink) var(--hue));
 }
 
-td.typed {
+table :global(td.typed) {
   background: oklch(var(--solid) var(--hue));
   color: white;
   font-weight: 700;

@@ -5,7 +5,7 @@ import widgets/list_keys
 import widgets/toasts
 import ../algebra/checks
 import ../algebra/laws { Law }
-import ../algebra/operation { Fact, Operation, elements }
+import ../algebra/operation { Operation, elements }
 import ../algebra/small_groups
 import ../finishing
 import ../names { Names }
@@ -16,7 +16,7 @@ import ../state/editor
 import ../state/lister
 import ../ways/listing { Listing }
 import ../ways/summary
-import ./tokens { dir_of, hue_of }
+import ./name_tags { NameHeading, NameRow }
 
 pub const ways_id = "ways"
 
@@ -163,25 +163,12 @@ view Products(op: Operation, title: Str) {
       <tr>
         <th aria-label="Row times column">"·"</th>
         for column in elements(op.size) {
-          <th scope="col" dir={dir_of(column)}>{editor.names.of(column)}</th>
+          <NameHeading element={column} scope="col"/>
         }
       </tr>
     </thead>
     <tbody>
-      for row in elements(op.size) {
-        <tr>
-          <th scope="row" dir={dir_of(row)}>{editor.names.of(row)}</th>
-          for column, product in op.row(row) key column {
-            <td
-              dir={dir_of(product)}
-              class.typed={editor.typed.has(Fact(row, column, product))}
-              style.--hue="{hue_of(product)}"
-            >
-              {editor.names.of(product)}
-            </td>
-          }
-        </tr>
-      }
+      for row in elements(op.size) { <NameRow row={row} products={op.row(row)}/> }
     </tbody>
   </table>
 }
