@@ -60,6 +60,15 @@ test "a comma that ends a full row isn't one of its cells, nor one of a shorter 
   expect pasted("a, a',\n   a,") fails Refusal.uneven
 }
 
+test "a quoted blank after a full row isn't a cell either, but another row's comma still is" {
+  expect pasted(`a a' ""` + "\na,") == whole[..3]
+}
+
+test "text after a matrix is refused as outside the brackets, unless an empty line came first" {
+  expect pasted_in_four("[a b\nb] x") fails Refusal.outside_list
+  expect pasted_in_four("[a b\n\nb a] x") fails Refusal.uneven
+}
+
 type Layout = spreadsheet | plain | commas | json | indented_json | python | wrapped_gap
 
 fn written(rows: List<List<Text>>, layout: Layout) -> Text {
