@@ -1,6 +1,6 @@
 import ./algebra/operation { Operation }
 import ./findings { Status }
-import ./samples { findings_of, table_of }
+import ./test_support/samples { findings_of, table_of }
 
 test "each example is as complete as its title says" {
   example = Example.all[each(0..Example.all.size)]

@@ -1,13 +1,13 @@
 import random
 import ./algebra/laws { Law }
 import ./algebra/operation { Cell, Fact, Operation }
-import ./brute_force
-import ./drawn
 import ./examples { Example }
 import ./logic/theory { Theory, is_completion }
 import ./prospects
-import ./samples { findings_of }
 import ./state/editor { deep_effort }
+import ./test_support/brute_force
+import ./test_support/drawn
+import ./test_support/samples { findings_of }
 
 const plenty = 100_000
 const group: List<Law> = [:associative, :inverses]

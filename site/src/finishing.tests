@@ -3,13 +3,13 @@ import ./algebra/checks
 import ./algebra/kinds { Kind }
 import ./algebra/laws { Law }
 import ./algebra/operation { TableSize }
-import ./drawn
 import ./examples { Example }
 import ./findings { Findings }
 import ./logic/theory { Theory }
-import ./samples { findings_of }
 import ./sheet { Sheet }
 import ./state/editor { quick_effort }
+import ./test_support/drawn
+import ./test_support/samples { findings_of }
 
 test "an empty table of every kind can be finished" {
   laws = kinds.laws_of(Kind.all[each(0..Kind.all.size)])

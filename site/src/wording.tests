@@ -1,15 +1,15 @@
 import random
 import ./algebra/laws { Law }
 import ./algebra/operation { Fact, TableSize }
-import ./drawn
 import ./findings { Findings }
 import ./logic/argument { Case, Refutation, Split, Step }
 import ./logic/inference { Inference, Spread, Triple }
 import ./logic/theory { Theory }
 import ./names { Names }
-import ./proofreading { Reader }
 import ./prospects { prospects_at }
 import ./state/editor { quick_effort }
+import ./test_support/drawn
+import ./test_support/proofreading { Reader }
 
 // Every part has a different name, so a part that's written in the wrong place shows.
 const letters = Notation.plain(Names { all: ["a", "b", "c", "p", "q", "r", "z", "w"] })

@@ -1,4 +1,4 @@
-import ../samples { table_of }
+import ../test_support/samples { table_of }
 import ./operation { Operation }
 
 expect kind_of(Operation.from(1, (_, _) => 0)) == :abelian_group

@@ -1,4 +1,4 @@
-import ../samples { metacyclic, table_of }
+import ../test_support/samples { metacyclic, table_of }
 import ./operation { Operation }
 
 fn name_of(op: Operation) -> Text {

@@ -1,4 +1,4 @@
-import ../samples { table_of }
+import ../test_support/samples { table_of }
 import ./operation { Element, Operation, elements }
 
 type Five = Int where 0 <= it < 5

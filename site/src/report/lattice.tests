@@ -1,6 +1,6 @@
 import ../algebra/operation { Operation }
 import ../algebra/substructures { all_substructures }
-import ../samples { table_of }
+import ../test_support/samples { table_of }
 
 fn drawn(op: Operation) -> Lattice { lay_out(all_substructures(op)) else panic("it wasn't drawn") }
 

@@ -4,13 +4,13 @@ import json { Json }
 import random
 import ../algebra/laws { Law }
 import ../algebra/operation { Operation, TableSize }
-import ../brute_force
-import ../drawn
-import ../equations { blanks }
 import ../logic/symmetry { Swap }
 import ../logic/theory { Theory }
 import ../names { Names }
-import ../samples { metacyclic, table_of }
+import ../test_support/brute_force
+import ../test_support/drawn
+import ../test_support/equations { blanks }
+import ../test_support/samples { metacyclic, table_of }
 import ./formats { write }
 import ./report { Report }
 

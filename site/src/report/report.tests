@@ -1,9 +1,9 @@
 import random
 import ../algebra/laws { Law }
 import ../algebra/operation { Operation, TableSize, elements }
-import ../drawn
-import ../equations { are_equal_by, blanks, comes_to, element, fact, term }
 import ../names { Names }
+import ../test_support/drawn
+import ../test_support/equations { are_equal_by, blanks, comes_to, element, fact, term }
 
 const digits = Notation.plain(Names { all: List.filled_by(12, i => "{i}") })
 

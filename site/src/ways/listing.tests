@@ -2,10 +2,10 @@ import random
 import ../algebra/kinds { Kind }
 import ../algebra/laws { Law }
 import ../algebra/operation { TableSize, elements }
-import ../brute_force { all_completions, shape_of }
-import ../drawn
 import ../logic/theory { Theory }
 import ../sheet { Sheet }
+import ../test_support/brute_force { all_completions, shape_of }
+import ../test_support/drawn
 
 type Tiny = Int where 1 <= it <= 3
 

@@ -1,8 +1,8 @@
 import random
-import ../brute_force { renamings, shape_of }
-import ../drawn { shuffled }
-import ../samples { metacyclic }
 import ../algebra/operation { Fact, Operation, TableSize }
+import ../test_support/brute_force { renamings, shape_of }
+import ../test_support/drawn { shuffled }
+import ../test_support/samples { metacyclic }
 
 type Small = Int where 1 <= it <= 5
 

@@ -1,7 +1,7 @@
 import random
-import ../brute_force { all_completions, shape_of }
-import ../drawn
 import ../logic/theory { is_completion }
+import ../test_support/brute_force { all_completions, shape_of }
+import ../test_support/drawn
 
 type Tiny = Int where 1 <= it <= 3
 

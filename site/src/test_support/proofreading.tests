@@ -1,17 +1,17 @@
 // Checks an explanation as a careful person would, by its words. It takes only the nesting from the
 // argument itself, and each sentence has to follow from the products that were shown before it.
-import ./algebra/laws { Law }
-import ./algebra/operation { Element, Fact, elements }
+import ../algebra/laws { Law }
+import ../algebra/operation { Element, Fact, elements }
+import ../logic/argument { Case, Refutation, Split, Step }
+import ../logic/choice { Choice }
+import ../logic/symmetry { Swap }
+import ../logic/theory { Theory }
+import ../names { Names }
+import ../notation { Notation }
+import ../wording
 import ./equations {
   Term, are_equal_by, blanks, comes_to, element, ends_of_chain, fact, pair, term,
 }
-import ./logic/argument { Case, Refutation, Split, Step }
-import ./logic/choice { Choice }
-import ./logic/symmetry { Swap }
-import ./logic/theory { Theory }
-import ./names { Names }
-import ./notation { Notation }
-import ./wording
 
 const usual = Notation.plain(Names { all: names.usual })
 

@@ -1,7 +1,9 @@
 // How the list of ways follows what's typed, on the page.
 import test_tabs { BrowserTab, becomes_true, css, open_tab, wait }
-import ./listing_helpers { copy_list, ids, in_way, line, list, mark, open_kind, rows_of, settle }
-import ./page_helpers { cell, rows, type_at }
+import ../test_support/listing_helpers {
+  copy_list, ids, in_way, line, list, mark, open_kind, rows_of, settle,
+}
+import ../test_support/page_helpers { cell, rows, type_at }
 
 with test_tabs
 

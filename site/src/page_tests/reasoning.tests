@@ -1,6 +1,6 @@
 import test_tabs { css, open_tab }
-import ./examples { Example }
-import ./page_helpers { cell, marked, open_empty, open_sheet, rows, type_at }
+import ../examples { Example }
+import ../test_support/page_helpers { cell, marked, open_empty, open_sheet, rows, type_at }
 
 with test_tabs
 

@@ -1,8 +1,8 @@
 // The page at its largest, at its narrowest, and under random use.
 import test_tabs { css, open_tab, wait }
-import ./page_helpers { cell, open_empty, open_sheet, type_at }
-import ./examples { Example }
-import ./names
+import ../examples { Example }
+import ../names
+import ../test_support/page_helpers { cell, open_empty, open_sheet, type_at }
 
 with test_tabs
 

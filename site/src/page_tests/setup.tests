@@ -1,5 +1,5 @@
 import test_tabs { css, open_tab, wait }
-import ./page_helpers { cell, open_empty, rows, type_at }
+import ../test_support/page_helpers { cell, open_empty, rows, type_at }
 
 with test_tabs
 

@@ -1,6 +1,6 @@
 import test_tabs { BrowserTab, css, open_tab, wait }
-import ./examples { Example }
-import ./page_helpers { open_empty, open_sheet, rows, type_at }
+import ../examples { Example }
+import ../test_support/page_helpers { open_empty, open_sheet, rows, type_at }
 
 with test_tabs
 

@@ -1,11 +1,11 @@
 import test_tabs { BrowserTab, css, open_tab, role }
-import ./examples { Example }
-import ./algebra/operation { TableSize }
-import ./listing_helpers { copy_text, list }
-import ./names
-import ./page_helpers { cell, open_empty, open_sheet, type_at }
-import ./report/report { Report }
-import ./samples { table_of }
+import ../algebra/operation { TableSize }
+import ../examples { Example }
+import ../names
+import ../report/report { Report }
+import ../test_support/listing_helpers { copy_text, list }
+import ../test_support/page_helpers { cell, open_empty, open_sheet, type_at }
+import ../test_support/samples { table_of }
 
 with test_tabs
 

@@ -1,8 +1,8 @@
 // Ways that a person's table could be lost.
 import test_tabs { BrowserTab, css, open_blank_tab, open_tab, wait }
-import ./algebra/operation { Fact }
-import ./page_helpers { open_empty, rows, type_at }
-import ./sheet
+import ../algebra/operation { Fact }
+import ../sheet
+import ../test_support/page_helpers { open_empty, rows, type_at }
 
 with test_tabs
 

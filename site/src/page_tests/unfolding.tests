@@ -2,16 +2,16 @@
 // the case that it depends on.
 import random
 import test_tabs { BrowserTab, css }
-import ./algebra/operation { Fact }
-import ./drawn
-import ./findings { Findings }
-import ./logic/argument { Refutation, Split, Step }
-import ./names { Names }
-import ./notation { Notation }
-import ./page_helpers { cell, open_sheet, type_at }
-import ./sheet { Sheet }
-import ./state/editor { quick_effort }
-import ./wording
+import ../algebra/operation { Fact }
+import ../findings { Findings }
+import ../logic/argument { Refutation, Split, Step }
+import ../names { Names }
+import ../notation { Notation }
+import ../sheet { Sheet }
+import ../state/editor { quick_effort }
+import ../test_support/drawn
+import ../test_support/page_helpers { cell, open_sheet, type_at }
+import ../wording
 
 with test_tabs
 

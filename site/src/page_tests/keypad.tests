@@ -1,11 +1,11 @@
 // What the keypad does with a name that's been begun and not finished.
 import test_tabs { BrowserTab, css }
-import ./algebra/operation { Fact }
-import ./examples { Example }
-import ./listing_helpers { line, list, settle }
-import ./logic/theory { Theory }
-import ./page_helpers { cell, open_sheet, rows, type_at }
-import ./sheet { Sheet }
+import ../algebra/operation { Fact }
+import ../examples { Example }
+import ../logic/theory { Theory }
+import ../sheet { Sheet }
+import ../test_support/listing_helpers { line, list, settle }
+import ../test_support/page_helpers { cell, open_sheet, rows, type_at }
 
 with test_tabs
 

@@ -1,8 +1,8 @@
 // Reads equations back from the words that a person sees, so that tests can check them. The
 // elements have to have their usual names.
-import ./algebra/laws { Law }
-import ./algebra/operation { Element, Fact }
-import ./names
+import ../algebra/laws { Law }
+import ../algebra/operation { Element, Fact }
+import ../names
 
 // What stands for each _ in the pattern, if the text fits it.
 pub fn blanks(text: Str, pattern: Str) -> List<Text>? {

@@ -1,8 +1,8 @@
 import test_tabs { css, open_tab, wait }
-import ./examples { Example }
-import ./logic/theory { Theory }
-import ./page_helpers { cell, open_empty, open_sheet, rows, type_at }
-import ./sheet { Sheet }
+import ../examples { Example }
+import ../logic/theory { Theory }
+import ../sheet { Sheet }
+import ../test_support/page_helpers { cell, open_empty, open_sheet, rows, type_at }
 
 with test_tabs
 

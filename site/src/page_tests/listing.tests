@@ -1,15 +1,15 @@
 // The list of ways, on the page.
 import json { Json }
 import test_tabs { BrowserTab, becomes_true, css, open_tab, role, wait }
-import ./algebra/kinds { Kind }
-import ./algebra/laws { Law }
-import ./algebra/operation { TableSize }
-import ./examples { Example }
-import ./listing_helpers {
+import ../algebra/kinds { Kind }
+import ../algebra/laws { Law }
+import ../algebra/operation { TableSize }
+import ../examples { Example }
+import ../names
+import ../test_support/listing_helpers {
   Copied, copy_list, copy_text, ids, in_way, line, list, mark, open_kind, rows_of, settle,
 }
-import ./names
-import ./page_helpers { open_empty, open_sheet, rows, type_at }
+import ../test_support/page_helpers { open_empty, open_sheet, rows, type_at }
 
 with test_tabs
 

@@ -1,8 +1,8 @@
 // A slow and plain way to finish tables, to compare the search with. It shares none of the search's
 // code, and has its own reading of the laws.
-import ./algebra/laws { Law }
-import ./algebra/operation { Fact, Operation }
-import ./logic/theory { Theory }
+import ../algebra/laws { Law }
+import ../algebra/operation { Fact, Operation }
+import ../logic/theory { Theory }
 
 type Grid { size: Int, identity: Int, laws: List<Law>, cells: List<Int?> }
 

@@ -1,7 +1,7 @@
 // The examples and some groups, worked out for other tests to use.
-import ./algebra/operation { Operation }
-import ./examples { Example }
-import ./findings { Findings }
+import ../algebra/operation { Operation }
+import ../examples { Example }
+import ../findings { Findings }
 
 pub fn findings_of(example: Example) -> Findings {
   sheet = example.sheet()

@@ -1,11 +1,11 @@
 // Makes random edits on the page, and compares what it shows after each with brute force.
 import test_tabs { BrowserTab, css }
-import ./algebra/laws { Law }
-import ./algebra/operation { Fact }
-import ./brute_force
-import ./logic/theory { Theory }
-import ./names
-import ./page_helpers { cell, open_empty, type_at }
+import ../algebra/laws { Law }
+import ../algebra/operation { Fact }
+import ../logic/theory { Theory }
+import ../names
+import ../test_support/brute_force
+import ../test_support/page_helpers { cell, open_empty, type_at }
 
 with test_tabs
 

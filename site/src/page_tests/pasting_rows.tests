@@ -1,9 +1,9 @@
 // Pastes whose spacing can't show which cells were meant, on the page.
 import test_tabs { BrowserTab, css }
-import ./listing_helpers { line, list }
-import ./logic/theory { Theory }
-import ./page_helpers { cell, open_empty, open_sheet, rows }
-import ./sheet { Sheet }
+import ../logic/theory { Theory }
+import ../sheet { Sheet }
+import ../test_support/listing_helpers { line, list }
+import ../test_support/page_helpers { cell, open_empty, open_sheet, rows }
 
 with test_tabs
 

@@ -1,9 +1,9 @@
 // What the page tests of the list share.
 import json { Json }
 import test_tabs { BrowserTab, becomes_true, css, wait }
-import ./algebra/kinds { Kind }
-import ./algebra/laws { Law }
-import ./algebra/operation { TableSize }
+import ../algebra/kinds { Kind }
+import ../algebra/laws { Law }
+import ../algebra/operation { TableSize }
 import ./page_helpers { open_empty }
 
 pub fn open_kind(kind: Kind, size: TableSize) -> BrowserTab {

@@ -1,14 +1,14 @@
 // The marks that keep products in order never get into what's typed, saved or copied.
 // test/right_to_left.mjs checks the order itself.
 import test_tabs { BrowserTab, css, role }
-import ./algebra/operation { Operation }
-import ./listing_helpers { copy_list, list, rows_of }
-import ./logic/theory { Theory }
-import ./names { Names }
-import ./page_helpers { cell, open_sheet, rows, type_at }
-import ./report/formats { Format }
-import ./report/report { Report }
-import ./sheet { Sheet }
+import ../algebra/operation { Operation }
+import ../logic/theory { Theory }
+import ../names { Names }
+import ../report/formats { Format }
+import ../report/report { Report }
+import ../sheet { Sheet }
+import ../test_support/listing_helpers { copy_list, list, rows_of }
+import ../test_support/page_helpers { cell, open_sheet, rows, type_at }
 
 with test_tabs
 

@@ -1,10 +1,10 @@
 // What the page tests share.
 import json
 import test_tabs { BrowserTab, css, open_blank_tab }
-import ./algebra/laws { Law }
-import ./algebra/operation { TableSize }
-import ./logic/theory { Theory }
-import ./sheet { Sheet }
+import ../algebra/laws { Law }
+import ../algebra/operation { TableSize }
+import ../logic/theory { Theory }
+import ../sheet { Sheet }
 
 // It uses the area of earlier releases, since a test can't write to the other before the page
 // opens.

@@ -1,12 +1,12 @@
 // Random tables for other tests. Products that are picked blindly obey no law, so most of these
 // start from a real structure, with its elements shuffled.
 import random { Rng }
-import ./algebra/checks
-import ./algebra/laws { Law }
-import ./algebra/operation { Fact, Operation, TableSize, elements }
-import ./logic/theory { Theory }
+import ../algebra/checks
+import ../algebra/laws { Law }
+import ../algebra/operation { Fact, Operation, TableSize, elements }
+import ../logic/theory { Theory }
+import ../sheet { Sheet }
 import ./samples { metacyclic }
-import ./sheet { Sheet }
 
 pub fn shuffled(edit rng: Rng, op: Operation) -> Operation {
   order = rng.sample(elements(op.size), op.size)
