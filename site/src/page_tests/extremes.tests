@@ -1,8 +1,8 @@
 // The page at its largest, at its narrowest, and under random use.
-import test_tabs { css, open_tab, wait }
+import test_tabs { css, wait }
 import ../examples { Example }
 import ../names
-import ../test_support/page_helpers { cell, open_empty, open_sheet, type_at }
+import ../test_support/page_helpers { open_empty, open_sheet }
 
 with test_tabs
 
@@ -27,17 +27,6 @@ test "a search that gives up says so, and claims nothing" {
     css(".explanation"),
     "A quick search couldn't tell whether it can be e, a, b, f,",
   )
-}
-
-test "a damaged save opens the first example" {
-  tab = open_tab("/")
-  tab.store(
-    each(test_tabs.TabStorageArea.local, :unsent),
-    "sheet",
-    `{"labels":[],"theory":{"size":13,"ticked":[]}}`,
-  )
-  tab.reload()
-  expect tab.is_visible("4 typed, 20 forced, 12 empty")
 }
 
 test "the largest table and its report fit a phone" {

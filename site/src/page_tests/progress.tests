@@ -1,3 +1,4 @@
+// The status line, the deeper search and Finish it for me.
 import test_tabs { BrowserTab, css, open_tab, wait }
 import ../examples { Example }
 import ../test_support/page_helpers { open_empty, open_sheet, rows, type_at }

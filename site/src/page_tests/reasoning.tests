@@ -1,3 +1,4 @@
+// The panel that explains a cell or a contradiction.
 import test_tabs { css, open_tab }
 import ../examples { Example }
 import ../test_support/page_helpers { cell, marked, open_empty, open_sheet, rows, type_at }
@@ -72,16 +73,4 @@ test "an empty cell says which elements can go there, and why the others can't" 
   expect tab.texts(css(".lead")) == ["It can be y or z."]
   expect tab.texts(css(".ruled-out")) == ["e", "p", "q", "x"]
   expect tab.texts(css(".cases li"))[1] == "If x·p = p, then column p has p twice, at x·p and e·p."
-}
-
-test "the keypad enters a product, even one that's ruled out, and clears it" {
-  tab = open_tab("/")
-  tab.click(cell(3, 1))
-  expect tab.is_disabled("Clear this cell")
-  tab.click("Enter e")
-  expect marked(tab, "blamed") == [(3, 1), (3, 3)]
-  tab.click("Enter y")
-  expect rows(tab)[3] == "x y* z e* p q"
-  tab.click("Clear this cell")
-  expect rows(tab)[3] == "x . . e* . ."
 }

@@ -1,3 +1,4 @@
+// The report on a finished table, and copying it out.
 import test_tabs { BrowserTab, css, open_tab, role }
 import ../algebra/operation { TableSize }
 import ../examples { Example }

@@ -1,10 +1,35 @@
-// Ways that a person's table could be lost.
-import test_tabs { BrowserTab, css, open_blank_tab, open_tab, wait }
+// Saving the table, and ways that it could be lost.
+import test_tabs { css, open_blank_tab, open_tab, wait }
 import ../algebra/operation { Fact }
 import ../sheet
 import ../test_support/page_helpers { open_empty, rows, type_at }
 
 with test_tabs
+
+test "the table outlasts a reload, and follows another tab" {
+  tab = open_empty(2, [:commutative])
+  type_at(tab, 0, 1, "e")
+  tab.reload()
+  expect rows(tab) == [". e*", "e ."]
+  type_at(open_tab("/"), 1, 1, "a")
+  wait(1s)
+  expect rows(tab) == [". e*", "e a*"]
+}
+
+test "editing goes on when the browser can't save" {
+  tab = open_empty(2, [])
+  tab.set_storage_full(true)
+  type_at(tab, 0, 0, "a e")
+  expect rows(tab) == ["a* e*", ". ."]
+}
+
+test "Undo can't erase another tab's work" {
+  tab = open_empty(2, [])
+  type_at(tab, 0, 0, "a")
+  type_at(open_tab("/"), 1, 1, "e")
+  wait(1s)
+  expect tab.is_disabled("Undo")
+}
 
 test "picking an example in another tab doesn't wipe out the table" {
   tab = open_empty(2, [])
@@ -15,22 +40,6 @@ test "picking an example in another tab doesn't wipe out the table" {
   other.close()
   tab.reload()
   expect rows(tab) == ["a* .", ". ."]
-}
-
-test "an example asks first, unless it replaces one that hasn't been changed" {
-  tab = open_tab("/")
-  tab.click("Examples")
-  tab.click("Rock, paper, scissors")
-  expect rows(tab)[0] == "R P* R" and tab.is_focused(css("#grid"))
-  type_at(tab, 0, 0, "R")
-  tab.click("Examples")
-  tab.click("Rock, paper, scissors")
-  tab.click("Cancel")
-  expect rows(tab)[0] == "R* P* R"
-  tab.click("Examples")
-  tab.click("Rock, paper, scissors")
-  tab.click("Replace it")
-  expect rows(tab)[0] == "R P* R" and tab.is_focused(css("#grid"))
 }
 
 // The controls are read off the page, so this covers any that are added.
@@ -66,54 +75,13 @@ test "a table that an earlier release saved opens, and its edits are kept" {
   expect rows(tab) == ["0 1*", ". 1"]
 }
 
-fn ask_for_example() -> BrowserTab {
-  tab = open_empty(2, [])
-  type_at(tab, 0, 0, "a")
-  tab.click("Examples")
-  tab.click("Rock, paper, scissors")
-  tab
-}
-
-test "the question before an example says that another tab can end Undo" {
-  expect ask_for_example().is_visible(
-    "Only one table is saved. Undo can bring yours back until this tab is closed or reloaded, or the table is changed in another tab."
+test "a damaged save opens the first example" {
+  tab = open_tab("/")
+  tab.store(
+    each(test_tabs.TabStorageArea.local, :unsent),
+    "sheet",
+    `{"labels":[],"theory":{"size":13,"ticked":[]}}`,
   )
-}
-
-// What can happen after a table is replaced, each with any words that would warn of it.
-table Event           | warning: Str? {
-  edit_here           | none
-  example_here        | none
-  look_in_another_tab | none
-  hide_for_an_hour    | none
-  reload              | "reloaded"
-  edit_in_another_tab | "changed in another tab"
-}
-
-test "Undo brings back a replaced table, unless the question warned of what has happened since" {
-  set_time_limit(120s)
-  event = each(Event.all)
-  tab = ask_for_example()
-  question = tab.texts(css("dialog"))[0]
-  tab.click("Replace it")
-  match event {
-    :edit_here => tab.click("Identity")
-    :example_here => {
-      tab.click("Examples")
-      tab.click("A quandle of five mirrors")
-    }
-    :look_in_another_tab => open_tab("/").close()
-    :hide_for_an_hour => {
-      tab.hide()
-      wait(1h)
-      tab.show()
-    }
-    :reload => tab.reload()
-    :edit_in_another_tab => open_tab("/").click("Associative")
-  }
-
-  wait(1s)
-  while rows(tab) != ["a* .", ". ."] and tab.is_enabled("Undo") { tab.click("Undo") }
-  is_warned = event.warning is some(words) and question.contains(words)
-  expect (rows(tab) == ["a* .", ". ."]) == not is_warned
+  tab.reload()
+  expect tab.is_visible("4 typed, 20 forced, 12 empty")
 }

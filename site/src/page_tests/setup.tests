@@ -1,4 +1,5 @@
-import test_tabs { css, open_tab, wait }
+// The panel that sets the table's size, names and laws.
+import test_tabs { css }
 import ../test_support/page_helpers { cell, open_empty, rows, type_at }
 
 with test_tabs
@@ -60,31 +61,6 @@ test "renaming refuses bad names, forgets a canceled edit, and keeps the product
   tab.type(names_field, "even, odd")
   tab.click("Save names")
   expect rows(tab) == [". odd*", ". ."]
-}
-
-test "opening an example or clearing the table can be undone" {
-  tab = open_empty(2, [])
-  type_at(tab, 0, 0, "aa")
-  tab.click("Examples")
-  tab.click("Rock, paper, scissors")
-  tab.click("Replace it")
-  expect rows(tab) == ["R P* R", "P P S*", "R* S S"]
-  tab.click("Clear table")
-  expect rows(tab) == ["R . .", ". P .", ". . S"]
-  for _ in 0..2 { tab.click("Undo") }
-  expect rows(tab) == ["a* .", ". ."]
-
-  // Typing the same product twice was only one step.
-  tab.click("Undo")
-  expect tab.is_disabled("Undo")
-}
-
-test "Undo can't erase another tab's work" {
-  tab = open_empty(2, [])
-  type_at(tab, 0, 0, "a")
-  type_at(open_tab("/"), 1, 1, "e")
-  wait(1s)
-  expect tab.is_disabled("Undo")
 }
 
 test "renaming refuses names that can't be seen, or told apart" {

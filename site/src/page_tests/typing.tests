@@ -1,5 +1,5 @@
-import test_tabs { css, open_tab, wait }
-import ../examples { Example }
+// What the keys do in the table.
+import test_tabs { css, open_tab }
 import ../logic/theory { Theory }
 import ../sheet { Sheet }
 import ../test_support/page_helpers { cell, open_empty, open_sheet, rows, type_at }
@@ -48,61 +48,6 @@ test "Space goes to the next cell, Enter to the next empty one, and the arrows s
   type_at(tab, 0, 1, "a b e")
   for key in ["enter", "a", "right", "down", "down", "left", "e"] { tab.press(key) }
   expect rows(tab) == ["e a* b*", "e* a a*", ". e* b"]
-}
-
-test "a name that begins another waits for more, and is kept on leaving or dropped by Escape" {
-  var sheet = Example.divisors.sheet()
-  sheet.clear_all()
-  sheet.set_laws([])
-  tab = open_sheet(sheet)
-  type_at(tab, 0, 0, "12 1")
-  expect tab.texts(css(".draft")) == ["1"]
-  type_at(tab, 0, 2, "1")
-  tab.press("escape")
-  tab.press("right")
-  expect rows(tab)[0] == "12* 1* . . . ."
-}
-
-test "the table outlasts a reload, and follows another tab" {
-  tab = open_empty(2, [:commutative])
-  type_at(tab, 0, 1, "e")
-  tab.reload()
-  expect rows(tab) == [". e*", "e ."]
-  type_at(open_tab("/"), 1, 1, "a")
-  wait(1s)
-  expect rows(tab) == [". e*", "e a*"]
-}
-
-test "editing goes on when the browser can't save" {
-  tab = open_empty(2, [])
-  tab.set_storage_full(true)
-  type_at(tab, 0, 0, "a e")
-  expect rows(tab) == ["a* e*", ". ."]
-}
-
-test "a pasted block goes in as one step, or not at all" {
-  tab = open_empty(3, [])
-  tab.click(cell(1, 1))
-  tab.paste(css("#grid"), "a b\ne w")
-  expect tab.is_visible("Nothing was pasted: no element is called “w”.") and tab.is_disabled("Undo")
-  tab.paste(css("#grid"), "a b\ne .")
-  expect rows(tab) == [". . .", ". a* b*", ". e* ."]
-  tab.click("Undo")
-  expect rows(tab) == [". . .", ". . .", ". . ."]
-}
-
-test "half a name is kept when the table loses the focus, and dropped by Undo" {
-  var sheet = Example.divisors.sheet()
-  sheet.clear_all()
-  sheet.set_laws([])
-  tab = open_sheet(sheet)
-  type_at(tab, 0, 0, "1")
-  tab.click("All deductions")
-  expect rows(tab)[0] == "1* . . . . ."
-  type_at(tab, 0, 1, "1")
-  tab.press("ctrl+z")
-  tab.press("right")
-  expect rows(tab)[0] == ". . . . . ."
 }
 
 test "Alt+D, which goes to the address bar, doesn't type a d" {

@@ -1,4 +1,4 @@
-// Pastes whose spacing can't show which cells were meant, on the page.
+// Pasting a block of products into the table.
 import test_tabs { BrowserTab, css }
 import ../logic/theory { Theory }
 import ../sheet { Sheet }
@@ -25,6 +25,17 @@ fn open_commutative_digits() -> BrowserTab {
   var sheet = Sheet(Theory { size: 3, ticked: [:commutative] })
   sheet.rename(["0", "1", "2"])
   open_sheet(sheet)
+}
+
+test "a pasted block goes in as one step, or not at all" {
+  tab = open_empty(3, [])
+  tab.click(cell(1, 1))
+  tab.paste(css("#grid"), "a b\ne w")
+  expect tab.is_visible("Nothing was pasted: no element is called “w”.") and tab.is_disabled("Undo")
+  tab.paste(css("#grid"), "a b\ne .")
+  expect rows(tab) == [". . .", ". a* b*", ". e* ."]
+  tab.click("Undo")
+  expect rows(tab) == [". . .", ". . .", ". . ."]
 }
 
 test "half of a table is refused if its rows are uneven, and the list stays" {
