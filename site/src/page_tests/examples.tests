@@ -1,21 +1,18 @@
 // Replacing the table with an example, and the question that comes first.
 import test_tabs { BrowserTab, css, open_tab, wait }
-import ../test_support/page_helpers { open_empty, rows, type_at }
+import ../test_support/page_helpers { open_empty, pick_example, rows, type_at }
 
 with test_tabs
 
 test "an example asks first, unless it replaces one that hasn't been changed" {
   tab = open_tab("/")
-  tab.click("Examples")
-  tab.click("Rock, paper, scissors")
+  pick_example(tab, "Rock, paper, scissors")
   expect rows(tab)[0] == "R P* R" and tab.is_focused(css("#grid"))
   type_at(tab, 0, 0, "R")
-  tab.click("Examples")
-  tab.click("Rock, paper, scissors")
+  pick_example(tab, "Rock, paper, scissors")
   tab.click("Cancel")
   expect rows(tab)[0] == "R* P* R"
-  tab.click("Examples")
-  tab.click("Rock, paper, scissors")
+  pick_example(tab, "Rock, paper, scissors")
   tab.click("Replace it")
   expect rows(tab)[0] == "R P* R" and tab.is_focused(css("#grid"))
 }
@@ -23,8 +20,7 @@ test "an example asks first, unless it replaces one that hasn't been changed" {
 test "opening an example or clearing the table can be undone" {
   tab = open_empty(2, [])
   type_at(tab, 0, 0, "aa")
-  tab.click("Examples")
-  tab.click("Rock, paper, scissors")
+  pick_example(tab, "Rock, paper, scissors")
   tab.click("Replace it")
   expect rows(tab) == ["R P* R", "P P S*", "R* S S"]
   tab.click("Clear table")
@@ -40,8 +36,7 @@ test "opening an example or clearing the table can be undone" {
 fn ask_for_example() -> BrowserTab {
   tab = open_empty(2, [])
   type_at(tab, 0, 0, "a")
-  tab.click("Examples")
-  tab.click("Rock, paper, scissors")
+  pick_example(tab, "Rock, paper, scissors")
   tab
 }
 
@@ -69,10 +64,7 @@ test "Undo brings back a replaced table, unless the question warned of what has 
   tab.click("Replace it")
   match event {
     :edit_here => tab.click("Identity")
-    :example_here => {
-      tab.click("Examples")
-      tab.click("A quandle of five mirrors")
-    }
+    :example_here => { pick_example(tab, "A quandle of five mirrors") }
     :look_in_another_tab => open_tab("/").close()
     :hide_for_an_hour => {
       tab.hide()

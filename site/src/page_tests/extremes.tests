@@ -2,17 +2,16 @@
 import test_tabs { css, wait }
 import ../examples { Example }
 import ../names
-import ../test_support/page_helpers { open_empty, open_sheet }
+import ../test_support/page_helpers { copied_report, open_empty, open_sheet, paste }
 
 with test_tabs
 
 test "a table with 4,095 closed subsets lists a few, and copies them all" {
   set_time_limit(120s)
   tab = open_empty(12, [:associative, :distributive])
-  tab.paste(css("#grid"), "{names.usual.join(" ")}\n".repeat(12))
+  paste(tab, "{names.usual.join(" ")}\n".repeat(12))
   expect tab.is_visible("4,095 closed subsets") and tab.count(css(".subsets li")) == 16
-  tab.click("Copy code")
-  expect (tab.copied() else "").lines().count(line => line.contains("⟨")) == 4095
+  expect copied_report(tab).lines().count(line => line.contains("⟨")) == 4095
 }
 
 test "a search that gives up says so, and claims nothing" {

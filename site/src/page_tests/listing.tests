@@ -1,15 +1,17 @@
 // The list of ways, on the page.
-import json { Json }
-import test_tabs { BrowserTab, becomes_true, css, open_tab, role, wait }
-import ../algebra/kinds { Kind }
+import json
+import test_tabs { becomes_true, css, open_tab, wait }
+import ../algebra/kinds
 import ../algebra/laws { Law }
-import ../algebra/operation { TableSize }
+import ../algebra/operation
 import ../examples { Example }
 import ../names
 import ../test_support/listing_helpers {
   Copied, copy_list, copy_text, ids, in_way, line, list, mark, open_kind, rows_of, settle,
 }
-import ../test_support/page_helpers { open_empty, open_sheet, rows, type_at }
+import ../test_support/page_helpers {
+  copied_as, open_empty, open_named, open_sheet, paste, rename, rows, type_at,
+}
 
 with test_tabs
 
@@ -111,9 +113,7 @@ test "renaming only relabels the list" {
   list(tab)
   (said, first) = (line(tab), rows_of(tab, 1))
   expect first == ["e a b", "a b e", "b e a"]
-  tab.click("Rename")
-  tab.type("Names, in order, with spaces between", "0 1 2")
-  tab.click("Save names")
+  rename(tab, "0 1 2")
   expect line(tab) == said and rows_of(tab, 1) == ["0 1 2", "1 2 0", "2 0 1"]
 }
 
@@ -244,9 +244,7 @@ test "a copied structure is the report that the table gets when it's used" {
   list(tab)
   copied = json.parse(copy_text(tab))
   tab.click(in_way(1, "button"))
-  tab.click(role(:tab, "JSON"))
-  tab.click("Copy code")
-  expect json.decode<json.Tree>(tab.copied() else "")
+  expect json.decode<json.Tree>(copied_as(tab, "JSON"))
     == copied.at("structures").decode<List<json.Tree>>()[0]
 }
 
@@ -273,10 +271,8 @@ test "the list is browsed and used by keys alone" {
 
 test "the largest tables and their counterexamples fit a phone" {
   set_time_limit(240s)
-  var sheet = Example.clock.sheet()
-  sheet.clear_all()
-  sheet.rename(sheet.labels.map(name => name.pad_start(names.max_length, fill: 'x')))
-  tab = open_sheet(sheet)
+  longest = List.filled_by(12, n => "{n}".pad_start(names.max_length, fill: 'x'))
+  tab = open_named(longest.join(" "), ticked: kinds.laws_of(:group))
   tab.resize(360, 740)
   tab.click("List the ways")
   mark(tab, :distributive)
@@ -288,7 +284,7 @@ test "the largest tables and their counterexamples fit a phone" {
 
 test "a way that obeys no law says so, and a copy says how many ways it has" {
   tab = open_empty(3, [])
-  tab.paste(css("#grid"), "a b b\ne e a\ne a .")
+  paste(tab, "a b b\ne e a\ne a .")
   list(tab)
   expect line(tab) == "3 ways listed. These are all."
   expect tab.texts(css(".way h3")) == List.filled(3, Text("Magma of order 3"))

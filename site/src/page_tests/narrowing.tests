@@ -3,7 +3,7 @@ import test_tabs { BrowserTab, becomes_true, css, open_tab, wait }
 import ../test_support/listing_helpers {
   copy_list, ids, in_way, line, list, mark, open_kind, rows_of, settle,
 }
-import ../test_support/page_helpers { cell, rows, type_at }
+import ../test_support/page_helpers { cell, paste, paste_at, rename, rows, type_at }
 
 with test_tabs
 
@@ -100,8 +100,7 @@ test "pasted cells show as typed in each entry, and clearing one removes the lis
   tab = open_kind(:group, 8)
   list(tab)
   before = tables(tab)
-  tab.click(cell(1, 1))
-  tab.paste(css("#grid"), "e c b f d h g")
+  paste_at(tab, 1, 1, "e c b f d h g")
   expect line(tab) == "5 ways listed. These are all." and tables(tab) == before
   for number in 1..=5 {
     expect tab.texts(in_way(number, "td.typed")).join(" ") == "e c b f d h g"
@@ -174,7 +173,7 @@ test "a paste that replaces one cell removes the list, though it adds others" {
   tab = open_kind(:magma, 2)
   type_at(tab, 0, 0, "e")
   list(tab)
-  tab.paste(css("#grid"), "a a")
+  paste(tab, "a a")
   expect rows(tab) == ["a* a*", ". ."] and line(tab) == "no list"
 }
 
@@ -206,9 +205,7 @@ test "a narrowed search isn't cut short by the first one's clock" {
 
 test "a name that goes in as an entry is pressed is never overwritten by that entry" {
   tab = open_kind(:semigroup, 2)
-  tab.click("Rename")
-  tab.type("Names, in order, with spaces between", "1 10")
-  tab.click("Save names")
+  rename(tab, "1 10")
   list(tab)
   (chosen, is_kept) = each((["1 10", "10 1"], true), (["1 1", "10 10"], false))
   number = (tables(tab).find_where(it => it[0] == chosen[0] and it[1] == chosen[1]) else never) + 1

@@ -5,7 +5,9 @@ import ../examples { Example }
 import ../names
 import ../report/report { Report }
 import ../test_support/listing_helpers { copy_text, list }
-import ../test_support/page_helpers { cell, open_empty, open_sheet, type_at }
+import ../test_support/page_helpers {
+  cell, copied_as, copied_report, open_empty, open_sheet, paste, pick_example, type_at,
+}
 import ../test_support/samples { table_of }
 
 with test_tabs
@@ -57,9 +59,7 @@ test "a group is recognized with no law ticked, wherever its identity is" {
 
 test "the report is copied in the format that's chosen" {
   tab = open_sheet(Example.game.sheet())
-  tab.click(role(:tab, "JSON"))
-  tab.click(css("#report [role=tabpanel] button"))
-  copied = tab.copied() else ""
+  copied = copied_as(tab, "JSON")
   expect copied.contains("[0, 1, 0],\n    [1, 1, 2],\n    [0, 2, 2]")
   expect copied.contains(`"identity": null`)
 }
@@ -80,8 +80,7 @@ test "picking generators shows what they generate, and lights it in the diagram"
 test "picked generators don't carry over to a smaller table" {
   tab = open_sheet(Example.clock.sheet())
   tab.click("Generate from 11")
-  tab.click("Examples")
-  tab.click("Rock, paper, scissors")
+  pick_example(tab, "Rock, paper, scissors")
   expect tab.texts(css(".generated")) == ["Pick some elements to see what they generate."]
 }
 
@@ -98,8 +97,8 @@ fn could_be_names(text: Str) -> Bool { names.problem_with(names.words_in(text)) 
 test "whatever the names are, only an identity or an inverse that exists reads as one" {
   example = each(Example.game, :divisors, :almost_group)
   (tab, right) = (open_sheet(example.sheet()), Report(table_of(example)))
-  tab.click("Copy code")
-  copied = (tab.copied() else "").lines()
+  copied = copied_report(tab)
+    .lines()
     .filter_map(line => line.strip_prefix("Identity: ").map(it => Text(it)))
   for identity in [tab.texts(css(".summary dd"))[0], copied[0]] {
     expect could_be_names(identity) == (right.identity is not none)
@@ -111,17 +110,11 @@ test "whatever the names are, only an identity or an inverse that exists reads a
 
 fn open_rows(rows: [Text]) -> BrowserTab {
   tab = open_empty(TableSize(rows.size), [])
-  tab.paste(css("#grid"), rows.join("\n"))
+  paste(tab, rows.join("\n"))
   tab
 }
 
 fn center(tab: BrowserTab) -> Text { tab.texts(css(".summary dd"))[2] }
-
-fn copied_as(tab: BrowserTab, format: Str) -> Text {
-  tab.click(role(:tab, format))
-  tab.click("Copy code")
-  tab.copied() else panic("nothing was copied")
-}
 
 const commutative_loop: List<Text> = [
   "e a b c d f", "a e c d f b", "b c e f a d", "c d f e b a", "d f a b e c", "f b d a c e",
@@ -166,7 +159,6 @@ test "the format that's chosen lasts from one report to the next" {
   expect tab.count(css("#report")) == 0
   tab.press("b")
   expect tab.attribute(role(:tab, "GAP"), "aria-selected") == "true"
-  tab.click("Copy code")
-  copied = tab.copied() else ""
+  copied = copied_report(tab)
   expect copied.starts_with("# Magma of order 3.") and copied.lines().has("orders := [1, 3, 1];;")
 }

@@ -2,7 +2,7 @@
 import test_tabs { css, open_blank_tab, open_tab, wait }
 import ../algebra/operation { Fact }
 import ../sheet
-import ../test_support/page_helpers { open_empty, rows, type_at }
+import ../test_support/page_helpers { open_empty, pick_example, rows, type_at }
 
 with test_tabs
 
@@ -35,8 +35,7 @@ test "picking an example in another tab doesn't wipe out the table" {
   tab = open_empty(2, [])
   type_at(tab, 0, 0, "a")
   other = open_tab("/")
-  other.click("Examples")
-  other.click("Rock, paper, scissors")
+  pick_example(other, "Rock, paper, scissors")
   other.close()
   tab.reload()
   expect rows(tab) == ["a* .", ". ."]

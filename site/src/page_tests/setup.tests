@@ -1,10 +1,8 @@
 // The panel that sets the table's size, names and laws.
 import test_tabs { css }
-import ../test_support/page_helpers { cell, open_empty, rows, type_at }
+import ../test_support/page_helpers { cell, names_field, open_empty, rows, type_at }
 
 with test_tabs
-
-const names_field = "Names, in order, with spaces between"
 
 test "ticking a law fills its cells, and unticking it empties them" {
   tab = open_empty(3, [])

@@ -1,8 +1,6 @@
 // What the keys do in the table.
 import test_tabs { css, open_tab }
-import ../logic/theory { Theory }
-import ../sheet { Sheet }
-import ../test_support/page_helpers { cell, open_empty, open_sheet, rows, type_at }
+import ../test_support/page_helpers { cell, open_empty, open_named, rows, type_at }
 
 with test_tabs
 
@@ -58,9 +56,7 @@ test "Alt+D, which goes to the address bar, doesn't type a d" {
 }
 
 test "no shortcut types in a cell, clears it or leaves it" {
-  var sheet = Sheet(Theory { size: 4, ticked: [] })
-  sheet.rename(["e", "F", "1", "x"])
-  tab = open_sheet(sheet)
+  tab = open_named("e F 1 x")
   type_at(tab, 0, 0, "x")
   held = each("ctrl", "meta", "alt", "alt+shift", "meta+alt")
   for key in ["e", "F", "1", "space", "enter", "backspace", "delete"] {
@@ -70,11 +66,9 @@ test "no shortcut types in a cell, clears it or leaves it" {
 }
 
 test "AltGr and a Mac's Option key still type their symbols" {
-  var sheet = Sheet(Theory { size: 2, ticked: [] })
-  sheet.rename(["π", "#"])
-  tab = open_sheet(sheet)
+  tab = open_named("π #")
   held = each("ctrl+alt", "alt")
-  for name in sheet.labels {
+  for name in ["π", "#"] {
     tab.press_in(css("#grid"), "{held}+{name}")
     expect tab.texts(css(".is-typed")) == [name]
   }

@@ -1,28 +1,20 @@
 // When an unfinished name is entered, refused or dropped.
 import test_tabs { BrowserTab, css }
+import ../algebra/kinds
 import ../algebra/operation { Fact }
-import ../examples { Example }
-import ../logic/theory { Theory }
-import ../sheet { Sheet }
 import ../test_support/listing_helpers { line, list, settle }
-import ../test_support/page_helpers { cell, open_sheet, rows, type_at }
+import ../test_support/page_helpers { cell, open_named, paste, rows, type_at }
 
 with test_tabs
 
-// It's a group with the names 0 to 11, and 0 as the identity.
 fn open_empty_clock() -> BrowserTab {
-  var sheet = Example.clock.sheet()
-  sheet.clear_all()
-  open_sheet(sheet)
+  open_named("0 1 2 3 4 5 6 7 8 9 10 11", ticked: kinds.laws_of(:group))
 }
 
 fn typed(tab: BrowserTab) -> List<Text> { tab.texts(css(".is-typed")) }
 
 test "a name that begins another waits for more, and is kept on leaving or dropped by Escape" {
-  var sheet = Example.divisors.sheet()
-  sheet.clear_all()
-  sheet.set_laws([])
-  tab = open_sheet(sheet)
+  tab = open_named("1 2 3 4 6 12")
   type_at(tab, 0, 0, "12 1")
   expect tab.texts(css(".draft")) == ["1"]
   type_at(tab, 0, 2, "1")
@@ -32,10 +24,7 @@ test "a name that begins another waits for more, and is kept on leaving or dropp
 }
 
 test "half a name is kept when the table loses the focus, and dropped by Undo" {
-  var sheet = Example.divisors.sheet()
-  sheet.clear_all()
-  sheet.set_laws([])
-  tab = open_sheet(sheet)
+  tab = open_named("1 2 3 4 6 12")
   type_at(tab, 0, 0, "1")
   tab.click("All deductions")
   expect rows(tab)[0] == "1* . . . . ."
@@ -95,10 +84,7 @@ fn press(tab: BrowserTab, part: Int, by_finger: Bool) {
 // All that shows after each part of the keypad is pressed, and again after an Undo. The parts are
 // read off the page, so this covers any that are added.
 fn screens(row: Int, column: Int, begun: Str, by_finger: Bool) -> List<Text> {
-  var sheet = Sheet(Theory { size: 3, ticked: [:commutative] })
-  sheet.rename(["1", "10", "-1"])
-  sheet.enter(Fact(0, 1, 2))
-  tab = open_sheet(sheet)
+  tab = open_named("1 10 -1", ticked: [:commutative], typed: [Fact(0, 1, 2)])
   var seen = List<Text>()
   for part in 1..=tab.count(css(".keypad > *")) {
     type_at(tab, row, column, begun)
@@ -124,9 +110,7 @@ test "a click or tap anywhere on the keypad does just what it would if no name h
 
 // Its first cell is selected, and has 10.
 fn open_with_ten() -> BrowserTab {
-  var sheet = Sheet(Theory { size: 3, ticked: [] })
-  sheet.rename(["1", "10", "-1"])
-  tab = open_sheet(sheet)
+  tab = open_named("1 10 -1")
   type_at(tab, 0, 0, "10")
   tab
 }
@@ -152,7 +136,7 @@ test "Backspace drops an unfinished name, and only a second one clears the cell"
 test "a paste drops an unfinished name" {
   tab = open_with_ten()
   tab.press("1")
-  tab.paste(css("#grid"), ". -1")
+  paste(tab, ". -1")
   expect rows(tab)[0] == "10* -1* ."
   tab.click("Undo")
   expect rows(tab) == ["10* . .", ". . .", ". . ."]

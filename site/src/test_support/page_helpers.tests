@@ -1,9 +1,10 @@
 // What the page tests share.
 import json
-import test_tabs { BrowserTab, css, open_blank_tab }
+import test_tabs { BrowserTab, css, open_blank_tab, role }
 import ../algebra/laws { Law }
-import ../algebra/operation { TableSize }
+import ../algebra/operation { Fact, TableSize }
 import ../logic/theory { Theory }
+import ../names
 import ../sheet { Sheet }
 
 // It uses the area of earlier releases, since a test can't write to the other before the page
@@ -19,6 +20,15 @@ pub fn open_empty(size: TableSize, ticked: List<Law>) -> BrowserTab {
   open_sheet(Sheet(Theory { size, ticked }))
 }
 
+// `spelled` has the names, with spaces between.
+pub fn open_named(spelled: Str, ticked: List<Law> = [], typed: List<Fact> = []) -> BrowserTab {
+  labels = names.words_in(spelled)
+  var sheet = Sheet(Theory { size: labels.size, ticked })
+  sheet.rename(labels)
+  sheet.enter_all(typed)
+  open_sheet(sheet)
+}
+
 pub fn cell(row: Int, column: Int) -> Text { css("#cell-{row}-{column}") }
 
 pub fn type_at(tab: BrowserTab, row: Int, column: Int, keys: Str) {
@@ -26,6 +36,37 @@ pub fn type_at(tab: BrowserTab, row: Int, column: Int, keys: Str) {
   for key in keys.chars {
     tab.press(if key == ' ' { "space" } else { "{key}" })
   }
+}
+
+pub fn paste(tab: BrowserTab, text: Str) { tab.paste(css("#grid"), text) }
+
+pub fn paste_at(tab: BrowserTab, row: Int, column: Int, text: Str) {
+  tab.click(cell(row, column))
+  paste(tab, text)
+}
+
+pub const names_field = "Names, in order, with spaces between"
+
+pub fn rename(tab: BrowserTab, spelled: Str) {
+  tab.click("Rename")
+  tab.type(names_field, spelled)
+  tab.click("Save names")
+}
+
+pub fn pick_example(tab: BrowserTab, title: Str) {
+  tab.click("Examples")
+  tab.click(title)
+}
+
+// Copies the report in the format that's already chosen.
+pub fn copied_report(tab: BrowserTab) -> Text {
+  tab.click("Copy code")
+  tab.copied() else panic("nothing was copied")
+}
+
+pub fn copied_as(tab: BrowserTab, format: Str) -> Text {
+  tab.click(role(:tab, format))
+  copied_report(tab)
 }
 
 // The table's rows, with a dot for each empty cell and a star after each typed one.
