@@ -6,13 +6,12 @@ import ./logic/theory { Theory, is_completion }
 import ./prospects
 import ./state/editor { deep_effort }
 import ./test_support/brute_force
-import ./test_support/drawn
+import ./test_support/drawn { ElementOfThree }
 import ./test_support/samples { findings_of }
 
 const plenty = 100_000
 const group: List<Law> = [:associative, :inverses]
 
-type Small = Int where 0 <= it < 3
 type Middling = Int where 4 <= it <= 6
 
 // Tries every way to fill the empty cells of a table of three.
@@ -38,8 +37,8 @@ fn all_completions(theory: Theory, typed: [Fact]) -> List<Operation> {
 
 test "exactly the cells that all completions share are filled" (
   laws: [Law; 3],
-  identity: Small,
-  entries: [(Small, Small, Small); 4],
+  identity: ElementOfThree,
+  entries: [(ElementOfThree, ElementOfThree, ElementOfThree); 4],
 ) {
   set_time_limit(120s)
   var typed = List<Fact>()

@@ -2,6 +2,7 @@ import json
 import random
 import ./algebra/operation { Cell, Fact, TableSize }
 import ./names { Names }
+import ./test_support/samples { odd_names_to_paste }
 
 fn pasted(text: Str) -> List<Fact> {
   read_block(text, Names { all: ["a", "a'"] }, Cell { row: 1, column: 0 })
@@ -85,16 +86,12 @@ fn written(rows: List<List<Text>>, layout: Layout) -> Text {
   }
 }
 
-const odd_names: List<Text> = [
-  "1", "0", "-1", "(123)", "ω²", "a'", "#", "null", "-", "𝟙", "10", "x",
-]
-
 test "a drawn block goes back where it came from, however it's written" (
   seed: u64,
   size: TableSize,
 ) {
   var rng = random.new(seed)
-  labels = Names { all: odd_names[..size] }
+  labels = Names { all: odd_names_to_paste[..size] }
   is_whole = rng.chance(0.3)
   selected = Cell { row: rng.below(size), column: rng.below(size) }
   corner = if is_whole { Cell { row: 0, column: 0 } } else { selected }
@@ -142,7 +139,7 @@ type Several = Int where 3 <= it <= 12
 
 test "a gap that's only spacing never moves a product to another cell" (seed: u64, size: Several) {
   var rng = random.new(seed)
-  labels = Names { all: odd_names[..size] }
+  labels = Names { all: odd_names_to_paste[..size] }
   (height, width) = (rng.between(2, size), rng.between(2, size))
 
   // The first row is whole, so the others can't all be short by the same amount.

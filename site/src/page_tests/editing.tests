@@ -5,19 +5,18 @@ import ../algebra/operation { Fact }
 import ../logic/theory { Theory }
 import ../names
 import ../test_support/brute_force
+import ../test_support/drawn { ElementOfThree }
 import ../test_support/page_helpers { cell, open_empty, type_at }
 
 with test_tabs
 
 const size = 3
 
-type Small = Int where 0 <= it < size
-
 type Edit =
-  | enter(Small, Small, Small)
-  | clear_typed(Small)
+  | enter(ElementOfThree, ElementOfThree, ElementOfThree)
+  | clear_typed(ElementOfThree)
   | toggle(Law)
-  | move_identity(Small)
+  | move_identity(ElementOfThree)
   | undo
 
 type Edits = List<Edit> where 8 <= it.size <= 16

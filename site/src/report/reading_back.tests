@@ -10,14 +10,9 @@ import ../names { Names }
 import ../test_support/brute_force
 import ../test_support/drawn
 import ../test_support/equations { blanks }
-import ../test_support/samples { metacyclic, table_of }
+import ../test_support/samples { metacyclic, odd_names_to_export, table_of }
 import ./formats { write }
 import ./report { Report }
-
-// Some of these look like positions, and some like the exports' own words.
-const odd_names: List<Text> = [
-  "1", "0", "-1", "(123)", "ω²", "a'", "#", "null", "True", "𝟙", "2", "x",
-]
 
 data Answers is Json {
   is_group: Bool,
@@ -164,7 +159,8 @@ fn expect_text(text: Str, right: Answers, labels: Names) {
 }
 
 fn expect_exports(op: Operation) {
-  (report, right, labels) = (Report(op), worked_out(op), Names { all: odd_names[..op.size] })
+  (report, right, labels) =
+    (Report(op), worked_out(op), Names { all: odd_names_to_export[..op.size] })
   expect_json(write(:json, report, labels), right, labels, report)
   expect_gap(write(:gap, report, labels), right, labels)
   expect_text(write(:text, report, labels), right, labels)

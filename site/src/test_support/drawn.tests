@@ -8,6 +8,11 @@ import ../logic/theory { Theory }
 import ../sheet { Sheet }
 import ./samples { metacyclic }
 
+// A test takes these as parameters where brute force can't manage larger tables.
+pub type SizeUpToThree = Int where 1 <= it <= 3
+pub type SizeUpToFive = Int where 1 <= it <= 5
+pub type ElementOfThree = Int where 0 <= it < 3
+
 pub fn shuffled(edit rng: Rng, op: Operation) -> Operation {
   order = rng.sample(elements(op.size), op.size)
   Operation.from(op.size, (a, b) => order.find(op.times(order[a], order[b])) else never)

@@ -1,4 +1,4 @@
-// The examples and some groups, worked out for other tests to use.
+// The examples, some groups and some awkward names, for other tests to use.
 import ../algebra/operation { Operation }
 import ../examples { Example }
 import ../findings { Findings }
@@ -19,3 +19,8 @@ pub fn metacyclic(m: Int, n: Int, twist: Int = 1, carry: Int = 0) -> Operation {
     (a % m + b % m * twist.pow(a / m) + turns / n * carry) % m + turns % n * m
   })
 }
+
+// Some of these look like positions, and some like the words or punctuation of a format.
+const odd_names: List<Text> = ["1", "0", "-1", "(123)", "ω²", "a'", "#", "null"]
+pub const odd_names_to_paste: List<Text> = odd_names + ["-", "𝟙", "10", "x"]
+pub const odd_names_to_export: List<Text> = odd_names + ["True", "𝟙", "2", "x"]

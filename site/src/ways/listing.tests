@@ -5,9 +5,7 @@ import ../algebra/operation { TableSize, elements }
 import ../logic/theory { Theory }
 import ../sheet { Sheet }
 import ../test_support/brute_force { all_completions, shape_of }
-import ../test_support/drawn
-
-type Tiny = Int where 1 <= it <= 3
+import ../test_support/drawn { SizeUpToThree }
 
 // Every size gets at least this much on the page.
 const plenty = usual_effort(operation.max_size)
@@ -133,7 +131,7 @@ fn obeys(op: Operation, law: Law) -> Bool {
   )
 }
 
-test "the list is what brute force gives, in order" (seed: u64, size: Tiny, limit: u8) {
+test "the list is what brute force gives, in order" (seed: u64, size: SizeUpToThree, limit: u8) {
   set_time_limit(120s)
   var rng = random.new(seed)
   sheet = drawn.sparse_sheet(edit rng, size)
@@ -251,7 +249,7 @@ test "a list that was stopped only loses tables" {
 
 test "a list that's narrowed at any point keeps its entries, and ends as brute force does" (
   seed: u64,
-  size: Tiny,
+  size: SizeUpToThree,
   limit: u8,
 ) {
   set_time_limit(120s)

@@ -1,10 +1,8 @@
 import random
 import ../algebra/operation { Fact, Operation, TableSize }
 import ../test_support/brute_force { renamings, shape_of }
-import ../test_support/drawn { shuffled }
+import ../test_support/drawn { SizeUpToFive, shuffled }
 import ../test_support/samples { metacyclic }
-
-type Small = Int where 1 <= it <= 5
 
 fn is_same(one: Operation, other: Operation) -> Bool { Colored(one).is_same_as(Colored(other)) }
 
@@ -16,7 +14,7 @@ test "a shuffled table is the same" (seed: u64, size: TableSize) {
 
 test "two tables are the same just when some order of the elements shows it" (
   seed: u64,
-  size: Small,
+  size: SizeUpToFive,
 ) {
   var rng = random.new(seed)
   one = drawn.table(edit rng, size)
@@ -63,7 +61,7 @@ test "elements that are alike don't hide a renaming, or a difference" (seed: u64
   expect not is_same(turning(3), shuffled(edit rng, turning(7)))
 }
 
-test "a table is renamed to have some products whenever it can be" (seed: u64, size: Small) {
+test "a table is renamed to have some products whenever it can be" (seed: u64, size: SizeUpToFive) {
   var rng = random.new(seed)
   op = drawn.table(edit rng, size)
   facts = List.filled_by(rng.below(5), _ => Fact(rng.below(size), rng.below(size), rng.below(size)))

@@ -1,9 +1,7 @@
 import random
 import ../logic/theory { is_completion }
 import ../test_support/brute_force { all_completions, shape_of }
-import ../test_support/drawn
-
-type Tiny = Int where 1 <= it <= 3
+import ../test_support/drawn { SizeUpToThree }
 
 fn reached(theory: Theory, given: [Fact]) -> List<Operation> {
   var walk = Walk(theory, given), found = List<Operation>()
@@ -16,7 +14,7 @@ fn reached(theory: Theory, given: [Fact]) -> List<Operation> {
 
 fn shapes(tables: [Operation]) -> Set<List<Int>> { Set.of(tables.map(shape_of)) }
 
-test "a walk reaches every shape of completion, and nothing else" (seed: u64, size: Tiny) {
+test "a walk reaches every shape of completion, and nothing else" (seed: u64, size: SizeUpToThree) {
   set_time_limit(120s)
   var rng = random.new(seed)
   sheet = drawn.sparse_sheet(edit rng, size)
