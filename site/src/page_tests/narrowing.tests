@@ -210,7 +210,7 @@ test "a name that goes in as an entry is pressed is never overwritten by that en
   (chosen, is_kept) = each((["1 10", "10 1"], true), (["1 1", "10 10"], false))
   number = (tables(tab).find_where(it => it[0] == chosen[0] and it[1] == chosen[1]) else never) + 1
   type_at(tab, 1, 1, "1")
-  expect tab.texts(css(".draft")) == ["1"]
+  expect tab.texts(css(".unfinished")) == ["1"]
   tab.click(in_way(number, "button"))
   expect rows(tab)[1].ends_with(" 1*") and tab.is_visible(css("#report")) == is_kept
 }

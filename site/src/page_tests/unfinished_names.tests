@@ -13,17 +13,17 @@ fn open_empty_clock() -> BrowserTab {
 
 fn typed(tab: BrowserTab) -> List<Text> { tab.texts(css(".is-typed")) }
 
-test "a name that begins another waits for more, and is kept on leaving or dropped by Escape" {
+test "a name that begins another waits for more, and is entered on leaving or dropped by Escape" {
   tab = open_named("1 2 3 4 6 12")
   type_at(tab, 0, 0, "12 1")
-  expect tab.texts(css(".draft")) == ["1"]
+  expect tab.texts(css(".unfinished")) == ["1"]
   type_at(tab, 0, 2, "1")
   tab.press("escape")
   tab.press("right")
   expect rows(tab)[0] == "12* 1* . . . ."
 }
 
-test "half a name is kept when the table loses the focus, and dropped by Undo" {
+test "an unfinished name is entered when the table loses the focus, and dropped by Undo" {
   tab = open_named("1 2 3 4 6 12")
   type_at(tab, 0, 0, "1")
   tab.click("All deductions")
@@ -83,11 +83,11 @@ fn press(tab: BrowserTab, part: Int, by_finger: Bool) {
 
 // All that shows after each part of the keypad is pressed, and again after an Undo. The parts are
 // read off the page, so this covers any that are added.
-fn screens(row: Int, column: Int, begun: Str, by_finger: Bool) -> List<Text> {
+fn screens(row: Int, column: Int, unfinished: Str, by_finger: Bool) -> List<Text> {
   tab = open_named("1 10 -1", ticked: [:commutative], typed: [Fact(0, 1, 2)])
   var seen = List<Text>()
   for part in 1..=tab.count(css(".keypad > *")) {
-    type_at(tab, row, column, begun)
+    type_at(tab, row, column, unfinished)
     press(tab, part, by_finger)
     seen.push(tab.screen())
     tab.press_in(css("#grid"), "ctrl+z")
@@ -98,14 +98,14 @@ fn screens(row: Int, column: Int, begun: Str, by_finger: Bool) -> List<Text> {
   seen
 }
 
-test "a click or tap anywhere on the keypad does just what it would if no name had been begun" {
+test "a click or tap anywhere on the keypad does just what it would with no unfinished name" {
   set_time_limit(120s)
 
   // One of these cells is typed, one is forced and one is empty.
   (row, column) = each((0, 1), (1, 0), (2, 2))
   by_finger = each(false, true)
   usual = screens(row, column, "", by_finger)
-  for begun in ["1", "-"] { expect screens(row, column, begun, by_finger) == usual }
+  for unfinished in ["1", "-"] { expect screens(row, column, unfinished, by_finger) == usual }
 }
 
 // Its first cell is selected, and has 10.
@@ -140,4 +140,13 @@ test "a paste drops an unfinished name" {
   expect rows(tab)[0] == "10* -1* ."
   tab.click("Undo")
   expect rows(tab) == ["10* . .", ". . .", ". . ."]
+}
+
+test "a refusal stays until Escape, another key, a move or a change to the table" {
+  tab = open_with_ten()
+  for key in ["-", "tab"] { tab.press(key) }
+  tab.click(css(".target"))
+  expect tab.is_visible("No element is called “-”.")
+  tab.press_in(css("#grid"), each("escape", "1", "right", "space", "ctrl+z"))
+  expect not tab.is_visible("No element is called “-”.")
 }

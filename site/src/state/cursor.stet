@@ -4,6 +4,7 @@ import ../algebra/operation { Cell, Element, Fact }
 import ../pasting
 import ../prospects { Prospect, prospects_at }
 import ./editor
+import ./unfinished_name
 
 pub const grid_id = "grid"
 
@@ -13,9 +14,7 @@ const effort_per_prospect = 200
 // On a first visit, this is a cell of the example that associativity has filled.
 var chosen = Cell { row: 4, column: 3 }
 
-// The start of a name, while it could still become more than one. It's dropped if the sheet
-// changes.
-pub var draft = ""
+// Why the last key or paste did nothing.
 pub var complaint = ""
 
 // The table may have shrunk since the cell was chosen.
@@ -40,15 +39,17 @@ pub live prospects: List<Prospect> = if editor.found.empty_cells().has(@cell) {
   []
 }
 
-task drop_stale_draft {
+task drop_stale_complaint {
   restart on editor.current
 
-  cancel_draft()
+  @complaint = ""
 }
+
+pub fn complain(take text: Text) { @complaint = text }
 
 pub fn go_to(target: Cell) {
   @complaint = ""
-  keep_draft()
+  unfinished_name.end(:selection_moved)
   @chosen = target
 }
 
@@ -60,13 +61,13 @@ pub fn show(target: Cell) {
 
 pub fn enter(product: Element) {
   fact = Fact(@cell.row, @cell.column, product)
-  cancel_draft()
+  @complaint = ""
   editor.change(sheet => sheet.enter(fact))
 }
 
 pub fn clear() {
   target = @cell
-  cancel_draft()
+  @complaint = ""
   if editor.current.typed_at(target) is not none {
     editor.change(sheet => sheet.clear(target))
   } else if editor.found.step_at(target) is not none {
@@ -76,18 +77,14 @@ pub fn clear() {
 }
 
 pub fn paste(text: Str) {
-  cancel_draft()
+  @complaint = ""
+  unfinished_name.end(:paste)
   facts = pasting.read_block(text, editor.names, @cell) catch refusal {
     @complaint = refusal.message()
     return
   }
 
   editor.change(sheet => sheet.enter_all(facts))
-}
-
-pub fn keep_draft() {
-  if @draft.is_empty() { return }
-  if editor.names.find(@draft) is some(product) { enter(product) } else { refuse(@draft) }
 }
 
 // Returns whether the key meant anything.
@@ -102,9 +99,16 @@ pub fn press(key: KeyEvent) -> Bool {
   match key.key {
     "Enter" => go_to_next(only_empty: true)
     " " => go_to_next()
-    "Escape" => cancel_draft()
-    "Backspace" | "Delete" => if @draft.is_empty() { clear() } else { cancel_draft() }
-    typed if typed.char_count() == 1 => extend_draft(typed)
+    "Escape" => {
+      @complaint = ""
+      unfinished_name.end(:escape)
+    }
+    "Backspace" | "Delete" if unfinished_name.exists => unfinished_name.end(:erase_key)
+    "Backspace" | "Delete" => clear()
+    typed if typed.char_count() == 1 => {
+      @complaint = ""
+      unfinished_name.add(typed)
+    }
     else => return false
   }
 
@@ -123,26 +127,6 @@ fn is_shortcut(key: KeyEvent) -> Bool {
   key.alt and not is_symbol
 }
 
-fn extend_draft(character: Str) {
-  text = @draft + character
-  @complaint = ""
-  match editor.names.starting_with(text) {
-    [] => refuse(text)
-    [only] if editor.names.of(only) == text => enter(only)
-    else => @draft = text
-  }
-}
-
-fn refuse(take text: Text) {
-  @draft = ""
-  @complaint = "No element is called “{text}”."
-}
-
-pub fn cancel_draft() {
-  @draft = ""
-  @complaint = ""
-}
-
 fn step(move: cells.Move) {
   last = editor.theory.size - 1
   from = cells.Cell { line: @cell.row, column: @cell.column }
@@ -153,8 +137,8 @@ fn step(move: cells.Move) {
 // Moves on in reading order, and wraps around at the end.
 fn go_to_next(only_empty: Bool = false) {
   @complaint = ""
-  keep_draft()
-  if not @complaint.is_empty() { return }
+  is_refused = not unfinished_name.end(:selection_moved)
+  if is_refused { return }
   stops = if only_empty { editor.found.empty_cells() } else { operation.cells(editor.theory.size) }
   later = stops.first_where(it => (it.row, it.column) > (@cell.row, @cell.column))
   @chosen = later else stops.first() else @cell

@@ -62,7 +62,7 @@ table:focus .square[aria-selected="true"] {
 }
 
 .product,
-.draft {
+.unfinished {
   position: absolute;
   inset: 0;
   display: grid;
@@ -70,7 +70,7 @@ table:focus .square[aria-selected="true"] {
   border-radius: inherit;
 }
 
-.draft {
+.unfinished {
   text-decoration: underline dotted;
 }
 

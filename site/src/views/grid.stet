@@ -3,6 +3,7 @@ import ../algebra/operation { Cell, Element, elements }
 import ../notation { Notation }
 import ../state/cursor
 import ../state/editor
+import ../state/unfinished_name
 import ./name_tags { NameHeading, NameSpan }
 import ./tokens { hue_of }
 
@@ -23,7 +24,7 @@ pub view Grid() {
       tabindex="0"
       autofocus
       on.keydown={if cursor.press(event) { event.prevent_default() }}
-      on.blur={cursor.keep_draft()}
+      on.blur={unfinished_name.end(:focus_lost)}
     >
       <thead>
         <tr>
@@ -71,8 +72,8 @@ view Square(cell: Cell) {
     style.--wave="{cell.row + cell.column}"
     on.click={cursor.go_to(cell)}
   >
-    if @is_selected and not cursor.draft.is_empty() {
-      <span class="draft">{cursor.draft}</span>
+    if @is_selected and unfinished_name.exists {
+      <span class="unfinished">{unfinished_name.text}</span>
     } else if @product is some(product) {
       <NameSpan element={product} class="product" key={product}/>
     }

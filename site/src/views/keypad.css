@@ -6,11 +6,6 @@
   justify-content: center;
 }
 
-/* A disabled button would take the focus from the table, and hide the press from the keypad. */
-.name-begun button:disabled {
-  pointer-events: none;
-}
-
 .target {
   min-width: 3.5rem;
   margin-right: 0.2rem;

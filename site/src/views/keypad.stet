@@ -3,23 +3,14 @@ import icons { Icon }
 import ../algebra/operation { elements }
 import ../state/cursor
 import ../state/editor
+import ../state/unfinished_name { KeypadArea }
 import ./name_tags { NameButton }
 import ./tokens { hue_of }
 
 pub view Keypad() {
   live typed = editor.current.typed_at(cursor.cell)?.product
-  live is_name_begun = not cursor.draft.is_empty()
 
-  // The table enters an unfinished name when it loses the focus, so a press here mustn't take that.
-  // allow(a11y): From the keyboard, Escape drops an unfinished name.
-  <div
-    class="keypad"
-    class.name-begun={@is_name_begun}
-    role="group"
-    aria-label="Set the selected cell"
-    on.mousedown={if @is_name_begun { event.prevent_default() }}
-    on.click={if @is_name_begun { cursor.cancel_draft() }}
-  >
+  <KeypadArea class="keypad" aria-label="Set the selected cell">
     <span class="math target">"{editor.notation.cell(cursor.cell)} ="</span>
     for a in elements(editor.theory.size) {
       <NameButton
@@ -47,7 +38,7 @@ pub view Keypad() {
     >
       <Icon name={icons.delete}/>
     </button>
-  </div>
+  </KeypadArea>
   <p class="hint danger" role="alert">{cursor.complaint}</p>
   if cursor.complaint.is_empty() {
     <p class="hint muted">
