@@ -1,7 +1,8 @@
 // The list of ways to finish the table, and the search that fills it. Nothing here is saved.
 import worker
 import ../algebra/laws { Law }
-import ../ways/listing { Census, Listing, usual_effort }
+import ../ways/census { Census, usual_effort }
+import ../ways/listing { EarlyEnd, Listing }
 import ../ways/question { Question }
 import ./editor
 
@@ -22,11 +23,15 @@ pub live marked = @marks.filter(law => not editor.theory.requires(law))
 
 live question = Question(editor.theory, editor.typed, @marked)
 
-// Typing has completed the table or led to a contradiction, which the deep search may find late.
-live is_decided = @first_asked != @question and editor.status is :complete | :contradictory
+live is_decided = editor.status is :complete | :contradictory
+live is_narrowed = @first_asked != @question
+
+// The list goes once typing has decided the table. But the deep search can find that out late, after
+// a list has been asked for. That list stays, or it would vanish though nothing had been changed.
+live is_obsolete = @is_narrowed and @is_decided
 
 // It's narrowed as it's read, so a list is never shown beside a table that it isn't about.
-pub live shown: Listing? = if @is_decided { none } else { @latest?.narrowed(@question) }
+pub live shown: Listing? = if @is_obsolete { none } else { @latest?.narrowed(@question) }
 
 tested claim if @shown is some(it) {
   every way in it.ways() {
@@ -36,7 +41,7 @@ tested claim if @shown is some(it) {
 
 // What's hidden is dropped too, so that undoing a change doesn't bring back a list or a mark.
 task follow_the_table {
-  restart on @question, @is_decided
+  restart on @question, @is_obsolete
 
   @marks = @marked
   if @shown is none {
@@ -66,13 +71,13 @@ pub fn mark(law: Law, must_fail: Bool) {
   start()
 }
 
-pub fn stop() { cut_short(is_by_hand: true) }
+pub fn stop() { cut_short(:stopped) }
 
 action search(so_far: Listing) {
   restart if running
 
   var census = await worker.keep(() => Census(so_far, usual_effort(so_far.question.theory.size)))
-    else return cut_short()
+    else return cut_short(:gave_up)
   while @latest?.progress == some(:searching) {
     @latest = await census.run((edit it) => {
       it.advance(portion)
@@ -85,10 +90,10 @@ action give_up_in_time() {
   restart if running
 
   await sleep(time_limit)
-  cut_short()
+  cut_short(:gave_up)
 }
 
-fn cut_short(is_by_hand: Bool = false) {
+fn cut_short(how: EarlyEnd) {
   search.stop()
-  if edit @latest is some(it) { it.cut_short(is_by_hand) }
+  if edit @latest is some(it) { it.cut_short(how) }
 }

@@ -1,26 +1,18 @@
-// The different ways to finish a table. The claims on a Listing hold whatever the search does.
+// The different ways to finish a table. census.stet searches for them, and the claims on a Listing
+// hold whatever that does.
 import ../algebra/checks
 import ../algebra/kinds
 import ../algebra/laws { Law }
-import ../algebra/operation { Fact, Operation, TableSize }
+import ../algebra/operation { Fact, Operation }
 import ../algebra/renaming { are_same, same_both_ways, same_if_equal, same_in_turn, same_laws }
 import ../algebra/small_groups
 import ../logic/theory { has_all, is_completion, is_model }
-import ../search/scouting
 import ./matching { Colored }
 import ./question { Question }
-import ./walk { Walk }
 
 part proofs/listing
 
 pub const max_listed = 200
-
-// The page would pause if it had to draw many more large tables in one go.
-const max_added_at_once = 10
-
-// The walk has this much effort to itself, and then takes turns with the scout.
-const head_start = 20_000
-const effort_per_sortie = 1000
 
 // `rank` is the place of the table's kind in the menu of laws, and then its SmallGroup number.
 type Entry { table: Colored, rank: (Int, Int) }
@@ -35,7 +27,7 @@ pub type Listing {
   // Tables that no renaming fits to the typed cells. That can be slow to find out.
   misfits: List<Colored> = [],
   // All the ways that there were before the list was narrowed, if it had found them all.
-  candidates: List<Operation>? = none,
+  pub readonly candidates: List<Operation>? = none,
 }
   claim every entry in @entries { @question.has_way(entry.table.op) }
   // No two entries are the same up to renaming.
@@ -70,6 +62,8 @@ spec fn is_missing(question: Question, entries: [Entry], op: Operation) -> Bool 
   question.has_way(op) and every entry in entries { not are_same(op, entry.table.op) }
 }
 
+pub spec fn Listing.lacks(self, op: Operation) -> Bool { is_missing(@question, @entries, op) }
+
 pub fn Listing.new(question: Question, limit: Size = max_listed) -> Listing {
   claim result.question == question and result.limit == limit and result.progress == :searching
 
@@ -98,13 +92,25 @@ pub fn Listing.ways(self) -> List<Operation> {
   @entries.map(entry => entry.table.op)
 }
 
+pub fn Listing.size(self) -> Size { @entries.size }
+
+// Ends a search that has found every way.
+pub fn Listing.conclude(edit self) {
+  proved require every op: Operation { not @lacks(op) }
+
+  @progress = :all_found
+}
+
+// A search is stopped by a person, and gives up by itself.
+pub type EarlyEnd = stopped | gave_up
+
 // Ends a search early. What it found stays.
-pub fn Listing.cut_short(edit self, is_by_hand: Bool) {
+pub fn Listing.cut_short(edit self, how: EarlyEnd) {
   claim @question == old @question and identical(@entries, old @entries)
   claim if old @progress != :searching { @progress == old @progress }
 
   if @progress == :searching {
-    @progress = if is_by_hand { :stopped } else { :gave_up }
+    @progress = if how == :stopped { :stopped } else { :gave_up }
   }
 }
 
@@ -135,10 +141,11 @@ pub fn Listing.narrowed(self, question: Question) -> Listing? {
 }
 
 // Lists a renaming of this table, if one is a way and none is listed yet.
-fn Listing.consider(edit self, found: Operation) {
+pub fn Listing.consider(edit self, found: Operation) {
   require @progress == :searching and found.size == @question.theory.size
   claim @question == old @question and @limit == old @limit
   claim every entry in old @entries { @entries.has(entry) }
+  claim every way in old @ways() { @ways().has(way) }
   claim every op: Operation {
     if @progress == :searching and is_missing(@question, @entries, op) {
       is_missing(@question, old @entries, op) and not are_same(op, found)
@@ -199,75 +206,4 @@ fn fitted(question: Question, found: Operation) -> Operation? {
   }
 
   matching.renamed_to_have(found, wanted)
-}
-
-// A listing, and the search that's filling it.
-pub type Census {
-  pub readonly listing: Listing,
-  walk: Walk,
-  // Goes through just the candidates, and takes over if the walk outlasts its head start. It
-  // doesn't go first, since a nearly full table is much quicker to walk than to rename.
-  shortcut: Walk? = none,
-  effort: Int,
-  scouted: Int = 0,
-}
-  // Each way that isn't listed yet is still ahead of the walk.
-  claim every op: Operation {
-    if @listing.progress == :searching and is_missing(@listing.question, @listing.entries, op) {
-      @walk.will_reach(op)
-    }
-  }
-  claim every op: Operation {
-    if @shortcut is some(it) and @listing.question.has_way(op) { it.will_reach(op) }
-  }
-
-// This lasts about ten seconds in a browser. It isn't a time, so that a search gives up at the same
-// place whenever it's run.
-pub fn usual_effort(size: TableSize) -> Int { 12_000_000 / size }
-
-pub fn Census.new(take listing: Listing, effort: Int) -> Census {
-  claim result.listing == listing
-
-  Question { theory, typed, .. } = listing.question
-
-  // Groups are few, but typed cells spoil the symmetry that makes them quick to go through. So
-  // they're found without those, and renamed to fit.
-  is_group = [Law.associative, :latin_rows, :latin_columns].all(law => theory.requires(law))
-  walk = Walk(theory, if is_group { [] } else { typed })
-  shortcut = listing.candidates.map(tables => Walk.among(theory, tables))
-  Census { walk, shortcut, listing, effort }
-}
-
-// Spends some of the effort. How it's shared out among the calls makes no difference to the list.
-pub fn Census.advance(edit self, portion: Int) {
-  claim @listing.question == old @listing.question and @listing.limit == old @listing.limit
-
-  // The search only adds to the list.
-  claim every way in old @listing.ways() { @listing.ways().has(way) }
-
-  (until, enough) = (@spent() + portion, @listing.entries.size + max_added_at_once)
-  while @listing.progress == :searching and @spent() < until and @listing.entries.size < enough {
-    invariant every entry in old @listing.entries { @listing.entries.has(entry) }
-
-    if @walk.is_over() {
-      @listing.progress = :all_found
-    } else if @spent() >= @effort {
-      @listing.progress = :gave_up
-    } else if head_start < @walk.spent() and @shortcut.take() is some(shortcut) {
-      @walk = shortcut
-    } else if @scouted + head_start < @walk.spent() {
-      @scout()
-    } else if @walk.step() is some(found) {
-      @listing.consider(found)
-    }
-  }
-}
-
-fn Census.spent(self) -> Int { @walk.spent() + @scouted }
-
-fn Census.scout(edit self) {
-  Question { theory, typed, .. } = @listing.question
-  sortie = scouting.scout(theory, typed, effort_per_sortie, @scouted)
-  @scouted += 1 + sortie.spent
-  if sortie.found is some(found) { @listing.consider(found) }
 }

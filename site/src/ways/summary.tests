@@ -1,6 +1,6 @@
 import ../algebra/laws { Law }
 import ../logic/theory { Theory }
-import ./listing { Census }
+import ./census { Census }
 import ./question { Question }
 
 fn after(effort: Int, limit: Size, marked: List<Law> = []) -> Listing {
@@ -18,8 +18,8 @@ expect line(after(0, 2)) == "0 ways listed. The search gave up, so there may be 
 test "stopping changes the line only while the search is running" {
   var ended = after(1000, 2), running = Listing(ended.question)
   expect line(running) == "0 ways listed. Still searching…"
-  ended.cut_short(true)
-  running.cut_short(true)
+  ended.cut_short(:stopped)
+  running.cut_short(:stopped)
   expect line(ended) == "2 ways listed. These are all."
   expect line(running) == "0 ways listed. You stopped the search, so there may be others."
 }

@@ -1,11 +1,13 @@
+// Only a census fills a list, so these test listing.stet too.
 import random
 import ../algebra/kinds { Kind }
-import ../algebra/laws { Law }
-import ../algebra/operation { TableSize, elements }
+import ../algebra/operation { Fact, elements }
+import ../algebra/small_groups
 import ../logic/theory { Theory }
 import ../sheet { Sheet }
 import ../test_support/brute_force { all_completions, shape_of }
 import ../test_support/drawn { SizeUpToThree }
+import ./listing { max_listed }
 
 // Every size gets at least this much on the page.
 const plenty = usual_effort(operation.max_size)
@@ -239,7 +241,7 @@ test "a list that was stopped only loses tables" {
   var census = Census(Listing(ask(:semigroup, 3).question), plenty)
   census.advance(plenty)
   var listing = copy census.listing
-  listing.cut_short(true)
+  listing.cut_short(:stopped)
   kept = listing.ways().filter(op => op.has(Fact(2, 2, 0)))
   expect 0 < kept.size < listing.ways().size
 
