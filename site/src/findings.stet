@@ -2,9 +2,8 @@
 // by passing the proved checks, so the claims below hold whatever the search does.
 import ./algebra/operation { Cell, Fact, Operation, TableSize }
 import ./logic/argument { Refutation, Step, check_refutation, check_steps }
-import ./logic/theory {
-  Theory, follows, has_all, is_completion, is_impossible, is_model, is_only_completion,
-}
+import ./logic/theory { Theory, follows, has_all, is_impossible, is_model, is_only_completion }
+import ./logic/verify
 import ./search/survey { Survey }
 
 pub type Findings {
@@ -68,11 +67,8 @@ pub fn Findings.new(theory: Theory, typed: [Fact], effort: Int) -> Findings {
     return contradicted(theory, typed, refutation)
   }
 
-  if not check_steps(theory, typed, steps) { panic("the search took a step that doesn't follow") }
-  if not completions.all(op => is_completion(op, theory, typed)) {
-    panic("the search finished a table wrongly")
-  }
-
+  verify.deductions(theory, typed, steps)
+  for op in completions { verify.completion(theory, typed, op) }
   if completions.is_empty() and cells_left(theory.size, typed, steps).is_empty() {
     panic("the search gave up on a full table")
   }
@@ -84,10 +80,8 @@ pub fn Findings.new(theory: Theory, typed: [Fact], effort: Int) -> Findings {
 fn contradicted(theory: Theory, typed: [Fact], take refutation: Refutation) -> Findings {
   claim result.theory == theory and result.typed == typed
 
-  is_valid = refutation.premises.all(fact => typed.has(fact))
-    and check_refutation(theory, refutation)
-    and check_steps(theory, typed, refutation.steps)
-  if not is_valid { panic("the search found a contradiction that isn't one") }
+  verify.contradiction(theory, typed, refutation)
+  verify.deductions(theory, typed, refutation.steps)
   Findings { theory, typed, steps: refutation.steps, contradiction: refutation, completions: [] }
 }
 

@@ -2,6 +2,7 @@
 import ./algebra/operation { Fact, Operation }
 import ./findings { Findings }
 import ./logic/theory { has_all, is_completion, is_only_completion, is_the_only_one }
+import ./logic/verify
 import ./search/cases { Search }
 import ./search/survey
 import ./sheet { Sheet }
@@ -18,10 +19,7 @@ pub fn finish(edit sheet: Sheet, findings: Findings, effort: Int, seed: Int) {
 
   fresh = survey.find_completion(sheet.theory, sheet.typed, effort, seed)
   goal = fresh else findings.completions.first() else return
-  if not is_completion(goal, sheet.theory, sheet.typed) {
-    panic("the search finished a table wrongly")
-  }
-
+  verify.completion(sheet.theory, sheet.typed, goal)
   finish_as(edit sheet, findings, goal, effort)
 }
 

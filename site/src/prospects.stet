@@ -2,7 +2,8 @@
 import ./algebra/operation { Cell, Element, Fact }
 import ./findings { Findings }
 import ./logic/argument { Refutation, check_refutation }
-import ./logic/theory { is_completion, is_impossible }
+import ./logic/theory { is_impossible }
+import ./logic/verify
 import ./search/cases { Outcome, Search, any_depth }
 
 pub type Prospect = possible | ruled_out(Refutation) | unsettled
@@ -51,19 +52,11 @@ fn checked(findings: Findings, fact: Fact, take outcome: Outcome) -> Prospect {
 
   match take outcome {
     :finished(op) => {
-      if not is_completion(op, findings.theory, findings.typed + [fact]) {
-        panic("the search finished a table wrongly")
-      }
-
+      verify.completion(findings.theory, findings.typed + [fact], op)
       :possible
     }
     :refuted(refutation) => {
-      known = findings.known()
-      is_grounded = refutation.premises.all(premise => premise == fact or known.has(premise))
-      if not (is_grounded and check_refutation(findings.theory, refutation)) {
-        panic("the search ruled out a product wrongly")
-      }
-
+      verify.contradiction(findings.theory, findings.known() + [fact], refutation)
       :ruled_out(refutation)
     }
     :unsettled => :unsettled

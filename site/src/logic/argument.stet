@@ -88,8 +88,7 @@ pub fn check_refutation(theory: Theory, refutation: Refutation) -> Bool {
   (given, steps) = (refutation.premises[..], refutation.steps[..])
   if not check_steps(theory, given, steps) { return false }
   known = given + steps.map(step => step.fact)
-  if not check_conflict(theory, known, refutation.conflict) { return false }
-  true
+  check_conflict(theory, known, refutation.conflict)
 }
 
 fn is_known(fact: Fact, given: [Fact], steps: [Step]) -> Bool {

@@ -26,8 +26,8 @@ live question = Question(editor.theory, editor.typed, @marked)
 live is_decided = editor.status is :complete | :contradictory
 live is_narrowed = @first_asked != @question
 
-// The list goes once typing has decided the table. But the deep search can find that out late, after
-// a list has been asked for. That list stays, or it would vanish though nothing had been changed.
+// The list goes once typing has decided the table. The deep search can find that out late, after a
+// list has been asked for. That list stays, or it would vanish though nothing had been changed.
 live is_obsolete = @is_narrowed and @is_decided
 
 // It's narrowed as it's read, so a list is never shown beside a table that it isn't about.

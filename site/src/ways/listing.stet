@@ -6,7 +6,8 @@ import ../algebra/laws { Law }
 import ../algebra/operation { Fact, Operation }
 import ../algebra/renaming { are_same, same_both_ways, same_if_equal, same_in_turn, same_laws }
 import ../algebra/small_groups
-import ../logic/theory { has_all, is_completion, is_model }
+import ../logic/theory { has_all, is_model }
+import ../logic/verify
 import ./matching { Colored }
 import ./question { Question }
 
@@ -162,10 +163,7 @@ pub fn Listing.consider(edit self, found: Operation) {
     return
   }
 
-  if not is_completion(way, @question.theory, @question.typed) {
-    panic("the search finished a table wrongly")
-  }
-
+  verify.completion(@question.theory, @question.typed, way)
   @add(way)
 }
 

@@ -3,10 +3,11 @@
 // nothing is dropped on its word alone.
 import ../algebra/operation { Element, Fact, Operation, max_size }
 import ../algebra/renaming { are_same, same_if_equal, same_in_turn }
-import ../logic/argument { Step, check_refutation, check_steps }
+import ../logic/argument { Step }
 import ../logic/choice { Choice, some_option_holds }
 import ../logic/symmetry { Swap, swap_keeps_model }
 import ../logic/theory { Theory, has_all, is_model }
+import ../logic/verify
 import ../search/board { Mark }
 import ../search/cases { Search }
 import ../search/choices
@@ -95,9 +96,7 @@ fn follow(theory: Theory, edit search: Search, branch: Branch) -> Outcome {
   }
 
   narrowest = search.resume(branch.start, branch.facts) catch refutation {
-    is_valid = refutation.premises.all(fact => branch.facts.has(fact))
-      and check_refutation(theory, refutation)
-    if not is_valid { panic("the search found a contradiction that isn't one") }
+    verify.contradiction(theory, branch.facts, refutation)
     return :split([])
   }
 
@@ -115,7 +114,7 @@ fn with_deductions(theory: Theory, given: [Fact], steps: [Step]) -> List<Fact> {
     if is_model(op, theory) and has_all(op, given) { has_all(op, result) }
   }
 
-  if not check_steps(theory, given, steps) { panic("the search took a step that doesn't follow") }
+  verify.deductions(theory, given, steps)
   given + steps.map(step => step.fact)
 }
 
