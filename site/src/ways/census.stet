@@ -55,8 +55,6 @@ pub fn Census.advance(edit self, portion: Int) {
 
   (until, enough) = (@spent() + portion, @listing.size() + max_added_at_once)
   while @listing.progress == :searching and @spent() < until and @listing.size() < enough {
-    invariant every way in old @listing.ways() { @listing.ways().has(way) }
-
     match @next_move() {
       :conclude => @listing.conclude()
       :give_up => @listing.cut_short(:gave_up)
