@@ -92,13 +92,14 @@ To check a table that you already have, set the size and the names, and paste it
 
 ## Limits
 
-- **The search for forced cells can give up.** A quick one runs at each key, and a deeper one follows if cells are left unsettled. If that gives up too, the page says so, since an empty cell may be forced or the table impossible. It does on a monoid of twelve with just i·a = k, k·c = c and m·f = e, after about a second.
+- **The search for forced cells can give up.** A quick one runs at each key, and a deeper one follows if cells are left unsettled. If that gives up too, the page says so, since an empty cell may be forced or the table impossible. In one trial, that happened on about one in ten random tables of seven to twelve, and does on a monoid of twelve with just i·a = k, k·c = c and m·f = e. Such tables can pause the page for a second.
 - **The search for ways can give up too,** and says so, after about ten seconds' work, or after 28 seconds on a slow device. It does on a large table where a marked law can never fail, such as a semilattice of twelve with Self-distributive marked. Neither search can be asked to go on for longer.
 - **A search whose files can't be loaded says that it gave up,** as when the connection is lost. Nothing says that this is why.
-- **The status line doesn't learn from the list.** It can say that the search gave up while the list shows ways, or says that there are none.
+- **The status line doesn't learn from the list.** It can say that the search gave up, and not offer **Finish it for me**, while the list shows ways, or says that there are none.
 - **Past 200 ways, the list has the first 200 that were found.** They can be much alike, and needn't include the kinds that would sort first.
-- **One table is saved, in the browser, and all tabs share it.** Undo goes back 1,000 changes, and lasts only until a reload or another tab's edit. An unfinished name is lost on a reload. A save that can't be read gives way to a default without a word, though its text is kept in the browser.
+- **One table is saved, in the browser, and all tabs share it.** Undo goes back 1,000 changes, and lasts only until a reload or another tab's edit. An unfinished name is lost on a reload. A save that can't be read gives way to a default without a word, though its text is kept in the browser. If storage is full, the page says so, and editing goes on.
 - **The JSON export's table holds positions, so it can't be pasted back.** If the names are 1 and 0, in that order, it goes in as a different table with no warning.
+- **Some layouts can't be pasted.** Names can't be in single quotes, or separated by no-break spaces. Among tabbed rows, a last tab or an empty line counts as cells, so a whole table won't fit.
 - **Two names can still look alike,** such as letters from different alphabets, or some that mix digits with letters of both directions.
 - **Rule 10 uses invisible marks.** In a product or a sentence, a name with a right-to-left character has one at each end, which comes along if you select and copy it. The exports, their preview and the Rename field have none, so a run of Hebrew or Arabic names is drawn there from right to left.
 - **The GAP export has never been run.** GAP wasn't available, so the SmallGroup numbers haven't been compared with it either.
