@@ -85,5 +85,14 @@ export async function quit() {
   browser.kill();
   await closed;
   server.close();
-  fs.rmSync(profile, { recursive: true, force: true, maxRetries: 5 });
+
+  // Chromium's other processes can still add files. Node's own retries wouldn't remove those.
+  for (let triesLeft = 10; ; triesLeft--) {
+    try {
+      return fs.rmSync(profile, { recursive: true, force: true });
+    } catch (error) {
+      if (error.code != "ENOTEMPTY" || triesLeft == 0) throw error;
+      await sleep(200);
+    }
+  }
 }
