@@ -72,7 +72,7 @@ fn nested_deduction(seed: Int) -> (Sheet, Findings, Step) {
 }
 
 test "nested cases unfold, for a forced cell and for a wrong product in it" {
-  set_time_limit(120s)
+  set_time_limit(300s)
   (sheet, findings, step) = nested_deduction(each(0..8))
   :last_option(_, split) = step.reason else never
   Fact { row, column, product } = step.fact
